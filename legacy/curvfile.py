@@ -140,3 +140,50 @@ def _check_table(tensor, table, dimension):
                 start = tuple(index[slot] for slot in slots)
                 sums[start] = sums.get(start, 0) + sign * Fraction(value)
         _require(not any(sums.values()), "broken identity")
+
+
+def loads(text):
+    """Returns the Spacetime in a file's text. Its tables have every component that isn't zero."""
+    lines = [line.strip(" \t\r") for line in text.split("\n")]
+    lines = [line for line in lines if line and not line.startswith("#")]
+    _require(lines and _words(lines[0]) == _words(FIRST_LINE), "not a component file")
+    _require(lines[-1] == "end", "the file is cut short")
+
+    spacetime = Spacetime("", [])
+    tensor = table = None
+    for line in lines[1:-1]:
+        match _words(line):
+            case ["spacetime", *_]:
+                spacetime.title = line.removeprefix("spacetime").lstrip(" \t")
+            case ["coordinates", *names]:
+                spacetime.coordinates = names
+            case ["point", name, *values]:
+                spacetime.points[name] = [Fraction(value) for value in values]
+            case ["tensor", name, *letters]:
+                tensor = Tensor(name, "".join(letters))
+                spacetime.tensors.append(tensor)
+            case ["symmetry", _, "=", *words]:
+                tensor.symmetries += _read_terms(words)
+            case ["identity", *words, "=", "0"]:
+                tensor.identities.append(_read_terms(words))
+            case ["at", point]:
+                table = tensor.tables[point] = {}
+            case [*words, "=", value] if line.startswith("["):
+                index = tuple(map(spacetime.coordinates.index, NAME.findall(" ".join(words))))
+                table.update(tensor.family(index, Fraction(value)))
+            case _:
+                raise ValueError(f"bad line: {line}")
+
+    for tensor in spacetime.tensors:
+        for point, table in tensor.tables.items():
+            tensor.tables[point] = {index: value for index, value in table.items() if value != 0}
+    return spacetime
+
+
+def _words(line):
+    return re.split(r"[ \t]+", line)
+
+
+def _read_terms(words):
+    terms = re.findall(r"([+-]?)([a-zA-Z]+)", "".join(words))
+    return [(-1 if sign == "-" else 1, word) for sign, word in terms]

@@ -8,7 +8,7 @@ from pathlib import Path
 
 sys.dont_write_bytecode = True
 sys.path.insert(0, str(Path(__file__).resolve().parent.parent / "legacy"))
-from curvfile import Spacetime, Tensor, dumps
+from curvfile import Spacetime, Tensor, dumps, loads
 
 HALF = Fraction(1, 2)
 
@@ -62,6 +62,22 @@ class Writer(unittest.TestCase):
         ]:
             with self.subTest(message), self.assertRaisesRegex(ValueError, message):
                 dumps(plane(tensor))
+
+
+class Reader(unittest.TestCase):
+    def test_restores_what_was_left_out(self):
+        self.assertEqual(loads(TEXT), PLANE)
+
+    def test_skips_comments_and_extra_space(self):
+        self.assertEqual(loads("# By hand\n" + TEXT.replace("\n", " \r\n").replace("=", "\t=")), PLANE)
+
+    def test_lets_the_last_entry_win(self):
+        spacetime = loads(TEXT.replace("[t,x] = 1/2", "[t,x] = 1/2\n[x,t] = 7"))
+        self.assertEqual(spacetime.tensors[0].tables["p"], {(0, 1): -7, (1, 0): 7})
+
+    def test_refuses_a_file_that_is_cut_short(self):
+        with self.assertRaisesRegex(ValueError, "cut short"):
+            loads(TEXT.removesuffix("end\n"))
 
 
 unittest.main()
