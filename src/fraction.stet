@@ -1,0 +1,71 @@
+// Exact fractions of any size.
+import big { Integer, Nat }
+
+// A Fraction is kept in lowest terms, so `==` compares values.
+pub type Fraction { numerator: Integer, denominator: Nat }
+
+pub Fraction is Equal
+
+pub Fraction is Shown {
+  fn text(self) -> Text {
+    if @denominator.to_u64() == 1 { "{@numerator}" } else { "{@numerator}/{@denominator}" }
+  }
+}
+
+pub fn Fraction.zero() -> Fraction {
+  claim result.is_zero()
+
+  Fraction { numerator: Integer.from_int(0), denominator: Nat.from_u64(1) }
+}
+
+// Reads text such as "3" or "-2/27", which needn't be in lowest terms.
+pub fn Fraction.parse(text: Str) -> Fraction? {
+  (above, below) = text.trim_prefix("-").cut('/')
+  magnitude = try Nat.parse_decimal(above, max_digits: text.size)
+  denominator = try Nat.parse_decimal(below else "1", max_digits: text.size)
+  if denominator.is_zero() { return none }
+
+  lowest_terms(Integer.from_sign_and_magnitude(text.starts_with("-"), magnitude), denominator)
+}
+
+pub fn Fraction.is_zero(self) -> Bool { @numerator.is_zero() }
+
+pub fn Fraction.negated(self) -> Fraction {
+  Fraction { numerator: @numerator.neg(), denominator: @denominator }
+}
+
+pub proof fn negation_laws(value: Fraction) {
+  claim value.negated().negated() == value
+  claim value.negated().is_zero() == value.is_zero()
+
+  // Zero is the only fraction that equals its own negative.
+  claim (value.negated() == value) == value.is_zero()
+
+  value.numerator.equals_by_value(value.numerator.neg())
+  value.numerator.equals_by_value(value.numerator.neg().neg())
+}
+
+pub fn Fraction.plus(self, other: Fraction) -> Fraction {
+  claim if @is_zero() and other.is_zero() { result.is_zero() }
+
+  if other.is_zero() { return self }
+  if @is_zero() { return other }
+
+  left = @numerator.mul(other.denominator.to_integer())
+  right = other.numerator.mul(@denominator.to_integer())
+  lowest_terms(left.add(right), @denominator.mul(other.denominator))
+}
+
+fn lowest_terms(numerator: Integer, denominator: Nat) -> Fraction {
+  common = numerator.magnitude.gcd(denominator)
+  magnitude = quotient(numerator.magnitude, common)
+  Fraction {
+    numerator: Integer.from_sign_and_magnitude(numerator.negative, magnitude),
+    denominator: quotient(denominator, common),
+  }
+}
+
+fn quotient(number: Nat, factor: Nat) -> Nat {
+  division = number.div_rem(factor) else panic("a denominator's factor is never zero")
+  division.quotient
+}
