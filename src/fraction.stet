@@ -34,6 +34,10 @@ pub fn Fraction.negated(self) -> Fraction {
   Fraction { numerator: @numerator.neg(), denominator: @denominator }
 }
 
+pub fn Fraction.negated_if(self, negates: Bool) -> Fraction {
+  if negates { @negated() } else { self }
+}
+
 pub proof fn negation_laws(value: Fraction) {
   claim value.negated().negated() == value
   claim value.negated().is_zero() == value.is_zero()

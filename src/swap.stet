@@ -1,0 +1,75 @@
+// Reorderings of a tensor's indices, from which symmetries and sum identities are made.
+import ./fraction { Fraction }
+
+// A component's address, which has a coordinate's number in each slot.
+pub type Index = List<Size>
+
+pub data Component { index: Index, value: Fraction }
+
+// A symmetry is an equation, so it leads from either side to the other.
+pub table Direction | opposite: Direction {
+  forward           | :backward
+  backward          | :forward
+}
+
+// A reordering of the slots, which may change the sign, as from abcd to -bacd.
+pub type Swap { sources: List<Size>, targets: List<Size>, pub readonly negates: Bool }
+  claim undoes(@sources, @targets) and undoes(@targets, @sources)
+
+spec fn undoes(first: [Size], second: [Size]) -> Bool {
+  first.size == second.size
+    and every slot, other in first { other < second.size and second[other] == slot }
+}
+
+// Returns none unless `word` has each of the letters exactly once.
+pub fn Swap.between(letters: [u8], word: [u8], negates: Bool) -> Swap? {
+  claim if result is some(swap) { swap.rank() == letters.size and swap.negates == negates }
+
+  sources = word.filter_map(letter => Size.of(try letters.find(letter)))
+  targets = letters.filter_map(letter => Size.of(try word.find(letter)))
+  if word.size != letters.size or sources.size != word.size or targets.size != word.size {
+    return none
+  }
+
+  for slot in 0..word.size {
+    if targets.get(sources[slot]) != slot or sources.get(targets[slot]) != slot { return none }
+  }
+
+  Swap { sources, targets, negates }
+}
+
+pub fn Swap.rank(self) -> Size { @sources.size }
+
+// Where the swap takes an index.
+pub spec fn Swap.image(self, index: [Size], direction: Direction) -> [Size] {
+  claim result.size == index.size
+
+  if index.size != @rank() { return index }
+  match direction {
+    :forward => @sources.map(slot => index[slot])
+    :backward => @targets.map(slot => index[slot])
+  }
+}
+
+pub proof fn Swap.is_reversible(self, index: [Size], direction: Direction) {
+  claim @image(@image(index, direction), direction.opposite) == index
+}
+
+pub fn Swap.reordered(self, index: [Size], direction: Direction) -> Index {
+  require index.size == @rank()
+  claim result == @image(index, direction)
+
+  match direction {
+    :forward => @sources.map(slot => index[slot])
+    :backward => @targets.map(slot => index[slot])
+  }
+}
+
+pub fn Swap.apply(self, component: Component, direction: Direction) -> Component {
+  require component.index.size == @rank()
+
+  Component {
+    index: @reordered(component.index, direction),
+    value: component.value.negated_if(@negates),
+  }
+}
