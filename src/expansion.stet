@@ -1,0 +1,194 @@
+// Derives a full table from the entries that a file lists, or finds the entries that conflict.
+import ./fraction { Fraction, negation_laws }
+import ./route { Route, Step, changes_sign, destination, is_declared }
+import ./swap { Component, Index, Swap }
+
+// A component's value, with the position of the listed entry and the swaps that it follows from.
+type Cell { value: Fraction, entry: Size, route: Route }
+
+// A full table. Only the components that follow from a listed entry are stored.
+pub type Table { cells: Map<Index, Cell> }
+
+// The route leads from the first entry to the second's index, but not to its value. If they're the
+// same entry, it's forced to equal its own negative.
+pub data Conflict { first: Size, second: Size, route: Route }
+
+pub data Conflicts { found: List<Conflict> }
+
+pub fn Table.value(self, index: [Size]) -> Fraction {
+  @cells.get(index)?.value else Fraction.zero()
+}
+
+pub spec fn Table.obeys(self, symmetries: [Swap]) -> Bool {
+  every symmetry in symmetries {
+    every index: Index {
+      if index.size == symmetry.rank() {
+        @value(symmetry.image(index, :forward)) == @value(index).negated_if(symmetry.negates)
+      }
+    }
+  }
+}
+
+// Every stored component follows from a listed entry by declared swaps. The rest are zero.
+pub spec fn Table.follows_from(self, symmetries: [Swap], entries: [Component]) -> Bool {
+  every index, cell in @cells { is_derived(index, cell, symmetries, entries) }
+}
+
+spec fn is_derived(index: [Size], cell: Cell, symmetries: [Swap], entries: [Component]) -> Bool {
+  entry = entries.get(cell.entry) else return false
+  is_declared(symmetries, cell.route)
+    and destination(symmetries, entry.index, cell.route) == index
+    and entry.value.negated_if(changes_sign(symmetries, cell.route)) == cell.value
+}
+
+pub spec fn Conflict.is_real(self, symmetries: [Swap], entries: [Component]) -> Bool {
+  first = entries.get(@first) else return false
+  second = entries.get(@second) else return false
+  is_declared(symmetries, @route)
+    and destination(symmetries, first.index, @route) == second.index
+    and first.value.negated_if(changes_sign(symmetries, @route)) != second.value
+}
+
+pub fn expand(symmetries: [Swap], entries: [Component]) -> Table {
+  claim if succeeds { result.obeys(symmetries) }
+  claim if succeeds {
+    every entry in entries { result.value(entry.index) == entry.value }
+  }
+
+  claim if succeeds { result.follows_from(symmetries, entries) }
+  claim if fails Conflicts { found } {
+    found.size > 0 and every conflict in found { conflict.is_real(symmetries, entries) }
+  }
+
+  var search = Search { symmetries, entries }
+  for position in 0..entries.size {
+    invariant search.symmetries == symmetries and search.entries == entries
+    invariant if search.conflicts.is_empty() { search.is_settled(search.cells.size) }
+    invariant if search.conflicts.is_empty() {
+      every entry in entries[..position] { search.holds(entry.index, entry.value) }
+    }
+
+    search.add_entry(position)
+  }
+
+  if not search.conflicts.is_empty() { fail Conflicts { found: search.conflicts } }
+
+  // A swap can't lead from a missing component to a stored one, since undoing it would have stored
+  // both.
+  prove every symmetry in symmetries {
+    every index: Index {
+      search.cells.has(symmetry.image(index, :forward)) == search.cells.has(index)
+    }
+  } by {
+    symmetry.is_reversible(index, :forward)
+  }
+
+  Table { cells: search.cells }
+}
+
+// A table that's being filled in.
+type Search {
+  symmetries: [Swap],
+  entries: [Component],
+  cells: Map<Index, Cell> = Map(),
+  conflicts: List<Conflict> = [],
+}
+  claim every index, cell in @cells { is_derived(index, cell, @symmetries, @entries) }
+  claim every conflict in @conflicts { conflict.is_real(@symmetries, @entries) }
+
+spec fn Search.holds(self, index: [Size], value: Fraction) -> Bool {
+  @cells.get(index) is some(cell) and cell.value == value
+}
+
+spec fn Search.has_neighbors(self, index: [Size], value: Fraction, symmetry: Swap) -> Bool {
+  @holds(symmetry.image(index, :forward), value.negated_if(symmetry.negates))
+    and @holds(symmetry.image(index, :backward), value.negated_if(symmetry.negates))
+}
+
+// From the first `count` cells, no symmetry leads to a new component or a different value.
+spec fn Search.is_settled(self, count: Int) -> Bool {
+  count <= @cells.size and every at in 0..count {
+    every symmetry in @symmetries {
+      @has_neighbors(@cells.key_at(at), @cells.value_at(at).value, symmetry)
+    }
+  }
+}
+
+// Nothing that was found earlier has been changed or lost.
+spec fn Search.extends(self, earlier: Search) -> Bool {
+  earlier.conflicts.size <= @conflicts.size
+    and earlier.cells.entry_list().is_prefix_of(@cells.entry_list())
+    and every index, cell in earlier.cells { @holds(index, cell.value) }
+}
+
+// Adds an entry and all that follows from it. The map's own order is the queue of a breadth-first
+// search, so each cell's route is as short as it can be.
+fn Search.add_entry(edit self, position: Size) {
+  require position < @entries.size
+  claim @extends(old self)
+  claim if @conflicts.is_empty() { @holds(@entries[position].index, @entries[position].value) }
+  claim if @conflicts.is_empty() and old @is_settled(@cells.size) { @is_settled(@cells.size) }
+
+  entry = @entries[position]
+  var next: Size = @cells.size
+  @add_cell(entry.index, Cell { value: entry.value, entry: position, route: [] })
+  while next < @cells.size {
+    invariant @extends(old self)
+    invariant if @conflicts.is_empty() { @holds(entry.index, entry.value) }
+    invariant if @conflicts.is_empty() and old @is_settled(@cells.size) { @is_settled(next) }
+
+    @add_neighbors(@cells.key_at(next), @cells.value_at(next))
+    next += 1
+  }
+}
+
+// Adds every component that's one swap away from this one.
+fn Search.add_neighbors(edit self, index: Index, cell: Cell) {
+  proved require is_derived(index, cell, @symmetries, @entries)
+  claim @extends(old self)
+  claim if @conflicts.is_empty() {
+    every symmetry in @symmetries { @has_neighbors(index, cell.value, symmetry) }
+  }
+
+  proof negation_laws(@entries[cell.entry].value)
+  symmetries = @symmetries
+  for position, symmetry in symmetries {
+    invariant @extends(old self)
+    invariant if @conflicts.is_empty() {
+      every done in symmetries[..position] { @has_neighbors(index, cell.value, done) }
+    }
+
+    ahead = cell.after(Step { symmetry: position, direction: :forward }, symmetry.negates)
+    @add_cell(symmetry.reordered(index, :forward), ahead)
+    behind = cell.after(Step { symmetry: position, direction: :backward }, symmetry.negates)
+    @add_cell(symmetry.reordered(index, :backward), behind)
+  }
+}
+
+fn Cell.after(self, step: Step, negates: Bool) -> Cell {
+  Cell { value: @value.negated_if(negates), entry: @entry, route: @route + [step] }
+}
+
+// Stores a cell if its index is new, and otherwise compares it with the one that's there.
+fn Search.add_cell(edit self, take index: Index, take cell: Cell) {
+  proved require is_derived(index, cell, @symmetries, @entries)
+  claim @extends(old self)
+  claim if @conflicts.is_empty() { @holds(old index, old cell.value) }
+
+  known = @cells.get(index) else {
+    @cells.put(index, cell)
+    return
+  }
+
+  // An entry that equals its own negative clashes with itself many times, and one is enough to
+  // show.
+  if known.value == cell.value or @conflicts.last()?.second == cell.entry { return }
+
+  spec first = @entries[known.entry]
+  spec second = @entries[cell.entry]
+  proof route.joining_connects(@symmetries, first.index, known.route, second.index, cell.route)
+  proof negation_laws(first.value)
+  proof negation_laws(second.value)
+  joined = route.join(known.route, cell.route)
+  @conflicts.push(Conflict { first: known.entry, second: cell.entry, route: joined })
+}

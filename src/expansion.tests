@@ -1,0 +1,96 @@
+type Slot = Size where it < 3
+type Value = Int where -2 <= it <= 2
+type Order = abc | acb | bac | bca | cab | cba
+
+data Rule { order: Order, negates: Bool }
+data Listed { index: [Slot; 3], value: Value }
+
+fn whole(number: Int) -> Fraction { Fraction.parse("{number}") else panic("this is a fraction") }
+
+fn Rule.swap(self) -> Swap {
+  Swap.between("abc", @order.name, @negates) else panic("this is a reordering")
+}
+
+fn expand_listed(rules: [Rule], listed: [Listed]) -> Table {
+  entries = listed.map(entry => Component {
+    index: entry.index.map(slot => Size(slot)),
+    value: whole(entry.value),
+  })
+
+  expand(rules.map(rule => rule.swap()), entries)
+}
+
+// The model numbers the 27 components in base 3.
+fn index_of(number: Int) -> Index { [number / 9, number / 3 % 3, number % 3] }
+
+fn Rule.partner(self, number: Int) -> Int {
+  var partner = 0
+  for letter in @order.name.bytes { partner = partner * 3 + index_of(number)[letter - 'a'] }
+  partner
+}
+
+fn Rule.sign(self) -> Int {
+  if @negates { -1 } else { 1 }
+}
+
+// Sweeps a dense table with every rule until nothing can change. Returns none for a contradiction.
+fn model(rules: [Rule], listed: [Listed]) -> List<Int>? {
+  var values = Map<Int, Int>()
+  for entry in listed {
+    number = entry.index[0] * 9 + entry.index[1] * 3 + entry.index[2]
+    if values.get_or_insert(number, entry.value) != entry.value { return none }
+  }
+
+  for _ in 0..6 {
+    for rule in rules {
+      for number, value in copy values {
+        implied = value * rule.sign()
+        if values.get_or_insert(rule.partner(number), implied) != implied { return none }
+      }
+    }
+  }
+
+  List.filled_by(27, number => values.get(number) else 0)
+}
+
+test "expansion matches a dense model" (rules: List<Rule>, listed: List<Listed>) {
+  // Long lists nearly always conflict, so their starts are tried too.
+  some_rules = rules.first_items(each(1, 2, rules.size))
+  some_listed = listed.first_items(each(1, 3, listed.size))
+  if model(some_rules, some_listed) is some(values) {
+    full = expand_listed(some_rules, some_listed)
+    for number, value in values { expect full.value(index_of(number)) == whole(value) }
+  } else {
+    expect expand_listed(some_rules, some_listed) fails Conflicts { .. }
+  }
+}
+
+test "each entry that disagrees is reported against the first of its family" {
+  listed = [
+    Listed { index: [0, 1, 2], value: 1 },
+    Listed { index: [1, 2, 0], value: 2 },
+    Listed { index: [1, 2, 0], value: 1 },
+    Listed { index: [2, 0, 1], value: 0 },
+  ]
+  _ = expand_listed([Rule { order: :bca, negates: false }], listed) catch conflicts {
+    expect conflicts.found == [
+      Conflict { first: 0, second: 1, route: [Step { symmetry: 0, direction: :forward }] },
+      Conflict { first: 0, second: 3, route: [Step { symmetry: 0, direction: :backward }] },
+    ]
+    return
+  }
+
+  panic("these entries conflict")
+}
+
+test "symmetry in one pair and antisymmetry in an overlapping pair leave only zero" (
+  index: [Slot; 3],
+) {
+  rules = [Rule { order: :bac, negates: false }, Rule { order: :acb, negates: true }]
+  expect expand_listed(rules, [Listed { index, value: 1 }]) fails Conflicts {
+    found: [Conflict { first: 0, second: 0, .. }],
+  }
+
+  expect expand_listed(rules, [Listed { index, value: 0 }]).cells
+    .all((_, cell) => cell.value.is_zero())
+}
