@@ -86,6 +86,60 @@ pub fn expand(symmetries: [Swap], entries: [Component]) -> Table {
   Table { cells: search.cells }
 }
 
+// A table that obeys a symmetry obeys it in both directions.
+proof fn step_is_obeyed(full: Table, symmetries: [Swap], start: [Size], step: Step) {
+  require full.obeys(symmetries), step.symmetry < symmetries.size
+  require symmetries[step.symmetry].rank() == start.size
+  claim full.value(symmetries[step.symmetry].image(start, step.direction))
+    == full.value(start).negated_if(symmetries[step.symmetry].negates)
+
+  symmetry = symmetries[step.symmetry]
+  symmetry.is_reversible(start, :backward)
+  negation_laws(full.value(symmetry.image(start, :backward)))
+}
+
+// A table that obeys each symmetry obeys every series of them.
+proof fn routes_are_obeyed(full: Table, symmetries: [Swap], start: Index, steps: [Step]) {
+  require full.obeys(symmetries), is_declared(symmetries, steps)
+  require every symmetry in symmetries { symmetry.rank() == start.size }
+  claim full.value(destination(symmetries, start, steps))
+    == full.value(start).negated_if(changes_sign(symmetries, steps))
+
+  negation_laws(full.value(start))
+  if steps.last() is some(last) {
+    rest = steps[..steps.size - 1]
+    routes_are_obeyed(full, symmetries, start, rest)
+    before = destination(symmetries, start, rest)
+    step_is_obeyed(full, symmetries, before, last)
+  }
+}
+
+// A component is zero if any series of swaps leads back to it with the other sign.
+pub proof fn own_negative_is_zero(full: Table, symmetries: [Swap], index: Index, steps: [Step]) {
+  require full.obeys(symmetries), is_declared(symmetries, steps)
+  require every symmetry in symmetries { symmetry.rank() == index.size }
+  require destination(symmetries, index, steps) == index, changes_sign(symmetries, steps)
+  claim full.value(index).is_zero()
+
+  routes_are_obeyed(full, symmetries, index, steps)
+  negation_laws(full.value(index))
+}
+
+// There are no false alarms. After a conflict, no table at all has both the symmetries and the
+// entries.
+pub proof fn no_table_fits(
+  conflict: Conflict,
+  symmetries: [Swap],
+  entries: [Component],
+  full: Table,
+) {
+  require conflict.is_real(symmetries, entries), full.obeys(symmetries)
+  require every symmetry in symmetries { symmetry.rank() == entries[conflict.first].index.size }
+  claim any entry in entries { full.value(entry.index) != entry.value }
+
+  routes_are_obeyed(full, symmetries, entries[conflict.first].index, conflict.route)
+}
+
 // A table that's being filled in.
 type Search {
   symmetries: [Swap],
