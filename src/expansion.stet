@@ -19,6 +19,15 @@ pub fn Table.value(self, index: [Size]) -> Fraction {
   @cells.get(index)?.value else Fraction.zero()
 }
 
+// Returns the position of the listed entry that a component follows from, if any does.
+pub fn Table.source(self, index: [Size]) -> Size? { @cells.get(index)?.entry }
+
+pub fn Table.nonzero_indexes(self) -> List<Index> {
+  claim every index: Index { result.has(index) == not @value(index).is_zero() }
+
+  @cells.keys().filter(index => not @value(index).is_zero())
+}
+
 pub spec fn Table.obeys(self, symmetries: [Swap]) -> Bool {
   every symmetry in symmetries {
     every index: Index {

@@ -49,8 +49,8 @@ pub proof fn negation_laws(value: Fraction) {
   value.numerator.equals_by_value(value.numerator.neg().neg())
 }
 
-pub fn Fraction.plus(self, other: Fraction) -> Fraction {
-  claim if @is_zero() and other.is_zero() { result.is_zero() }
+pub fn Fraction.plus(take self, other: Fraction) -> Fraction {
+  claim if old @is_zero() and other.is_zero() { result.is_zero() }
 
   if other.is_zero() { return self }
   if @is_zero() { return other }
