@@ -1,0 +1,23 @@
+// What a component file says, before anything is derived from it.
+import ./fraction { Fraction }
+import ./swap { Component, Swap }
+
+pub data Listing {
+  title: Text,
+  coordinates: List<Text>,
+  points: Map<Text, List<Fraction>>,
+  tensors: List<Tensor>,
+}
+
+pub data Tensor {
+  name: Text,
+  letters: Text,  // There's one for each index, so a scalar has none.
+  symmetries: List<Symmetry> = [],
+  identities: List<Identity> = [],
+  entries: Map<Text, List<Entry>> = Map(),  // The keys are the points where it was sampled.
+}
+
+// Each of these keeps its line's number, and an equation keeps its text, for explanations.
+pub data Symmetry { line: Int, equation: Text, swap: Swap }
+pub data Identity { line: Int, equation: Text, terms: List<Swap> }
+pub data Entry { line: Int, component: Component }

@@ -1,0 +1,81 @@
+const sample = """
+  curvature-components 1
+  spacetime A  cone
+  coordinates t θ
+  point p 0 1/2
+
+  # The field is antisymmetric.
+  tensor F ab
+  symmetry ab = -ba
+  identity -ab - ba = 0
+  at p
+    [θ,t] = -2/4
+  tensor R
+  at p
+    [] = 3
+  end
+  """
+
+test "every part of a file is read" {
+  listing = parse(sample)
+  expect listing.title == "A  cone" and listing.coordinates == ["t", "θ"]
+  expect listing.points["p"].map(value => "{value}") == ["0", "1/2"]
+
+  [field, scalar] = listing.tensors else panic("there are two tensors")
+  expect field.symmetries.map(rule => (rule.line, rule.swap.negates)) == [(8, true)]
+  expect field.identities[0].terms.map(term => (term.negates, term.reordered([0, 1], :forward)))
+    == [(true, [0, 1]), (true, [1, 0])]
+
+  entry = field.entries["p"][0]
+  expect entry.line == 11 and entry.component.index == [1, 0]
+  expect "{entry.component.value}" == "-1/2"
+  expect scalar.entries["p"][0].component.index == []
+}
+
+test "an editor's spacing, line endings and byte order mark make no difference" {
+  edited = "\u{feff}" + sample.replace("[θ,t] = ", "\t[ θ , t ]=").replace("\n", " \r\n")
+  expect parse(edited) == parse(sample)
+}
+
+test "a file that's cut short anywhere is refused" {
+  expect parse(sample.first_bytes(each(0..sample.size))) fails Malformed { .. }
+}
+
+table Mistake     | from: Str      | to: Str            | line: Int | message: Str {
+  version         | "components 1" | "components 2"     | 1         | "only version 1"
+  no_title        | " A  cone"     | ""                 | 2         | "needs a title"
+  escape          | "cone"         | "\u{1b}[2J"        | 2         | "control character"
+  no_coordinates  | " t θ"         | ""                 | 3         | "at least one"
+  same_coordinate | "t θ"          | "t t"              | 3         | "t is declared twice"
+  comma           | "t θ"          | "t, θ"             | 3         | "can't have a comma"
+  short_point     | "0 1/2"        | "0"                | 4         | "a name and 2 values"
+  same_point      | "1/2\n"        | "1\npoint p 0 0"   | 5         | "p is declared twice"
+  same_letter     | "F ab"         | "F aa"             | 7         | "a letter of its own"
+  spaced_letters  | "F ab"         | "F a b"            | 7         | "a name and index letters"
+  misspelled      | "symmetry"     | "symetry"          | 8         | "doesn't belong here"
+  wrong_left      | "ab = -ba"     | "ba = -ab"         | 8         | "the tensor's letters"
+  two_terms       | "-ba"          | "ab - ba"          | 8         | "one reordering"
+  wrong_letter    | "-ba"          | "-bc"              | 8         | "`bc` isn't a reordering"
+  two_signs       | "-ba"          | "--ba"             | 8         | "a term is missing"
+  not_zero        | "= 0"          | "= 1"              | 9         | "ends with `= 0`"
+  no_sign         | "ab - ba"      | "ab ba"            | 9         | "isn't a reordering"
+  unknown_point   | "at p"         | "at q"             | 10        | "no point is named `q`"
+  short_index     | "θ,t"          | "t"                | 11        | "2 indices, but found 1"
+  unknown_index   | "θ,t"          | "x,t"              | 11        | "no coordinate is named `x`"
+  no_equals       | "] = -"        | "] -"              | 11        | "expected an entry"
+  over_zero       | "2/4"          | "2/0"              | 11        | "isn't an exact fraction"
+  same_tensor     | "tensor R"     | "tensor F"         | 12        | "F is declared twice"
+  late_symmetry   | "tensor R"     | "symmetry ab = ba" | 12        | "doesn't belong here"
+  same_table      | "tensor R"     | ""                 | 13        | "already has a table at p"
+  after_end       | "end"          | "end\n[] = 1"      | 16        | "nothing may follow"
+}
+
+test "each mistake is reported with its line" {
+  mistake = each(Mistake.all)
+  _ = parse(sample.replace(mistake.from, mistake.to)) catch error {
+    expect error.line == mistake.line and error.message.contains(mistake.message)
+    return
+  }
+
+  panic("the mistake was accepted")
+}
