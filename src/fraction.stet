@@ -31,7 +31,7 @@ pub fn Fraction.parse(text: Str) -> Fraction? {
 pub fn Fraction.is_zero(self) -> Bool { @numerator.is_zero() }
 
 pub fn Fraction.negated(self) -> Fraction {
-  Fraction { numerator: @numerator.neg(), denominator: @denominator }
+  Fraction { numerator: @numerator.neg(), denominator: copy @denominator }
 }
 
 pub fn Fraction.negated_if(self, negates: Bool) -> Fraction {

@@ -21,3 +21,8 @@ pub data Tensor {
 pub data Symmetry { line: Int, equation: Text, swap: Swap }
 pub data Identity { line: Int, equation: Text, terms: List<Swap> }
 pub data Entry { line: Int, component: Component }
+
+// Names a component, as in "Riemann[t,r,t,r]".
+pub fn Tensor.label(self, index: [Size], coordinates: [Text]) -> Text {
+  "{@name}[{index.map(number => coordinates[number]).join(",")}]"
+}
