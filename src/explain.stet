@@ -10,8 +10,8 @@ pub data Contradiction { line: Int, summary: Text, reasons: List<Text> }
 pub data Sample { coordinates: [Text], tensor: read Tensor, point: Str, entries: [Entry] }
 
 pub fn Contradiction.report(self, file_name: Str) -> Text {
-  reasons = @reasons.map(reason => "  {reason}\n").join("")
-  "{file_name}:{@line}: {@summary}\n{reasons}"
+  reasons = @reasons.map(reason => "\n  {reason}").join("")
+  "{file_name}:{@line}: {@summary}{reasons}"
 }
 
 pub fn Sample.explain_conflict(self, conflict: Conflict) -> Contradiction {

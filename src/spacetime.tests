@@ -16,7 +16,7 @@ const header = """
 // The body starts on line 11.
 fn report(body: Str) -> Text {
   listing = parser.parse("{header}\n{body}\nend")
-  _ = derive(listing) catch e { return e.found.map(item => item.report("f")).join("").trim() }
+  _ = derive(listing) catch e { return e.found.map(item => item.report("f")).join("\n") }
   ""
 }
 
