@@ -4,15 +4,22 @@ import io
 import system
 import ./explain { Contradiction }
 import ./parser
+import ./printing
 import ./spacetime { Spacetime, derive }
 
 // Reads curvature component files, and restores what their symmetries leave out.
 type Command =
-  | check(files: Files)  // explain any entries that contradict one another
+  | check(files: Files)             // explain any entries that contradict one another
+  | expand(file: cli.File, Expand)  // print the full tables
+
+data Expand {
+  nonzero: Bool,  // leave out the components that are zero
+}
 
 type Files = List<cli.File> where it.size > 0
 
 Command is cli.Cli
+Expand is cli.Cli
 
 type Failure = contradictory(List<Contradiction>) | unreadable(Text)
 
@@ -28,6 +35,10 @@ fn load(file: cli.File) -> Spacetime {
 fn check_file(file: cli.File) {
   count = load(file).listing.tensors.sum(tensor => tensor.entries.size)
   Console.print("{file.text()}: no contradictions in {count.with_noun("table", "tables")}")
+}
+
+fn expand_file(file: cli.File, options: Expand) {
+  printing.each_line(load(file), options.nonzero, line => Console.print(line))
 }
 
 // Runs a command on one file, reports any failure on standard error, and returns the exit code.
@@ -56,5 +67,6 @@ fn main() -> u8 {
   command = cli.read<Command>("curvature") catch e { return cli.report(e) }
   match command {
     :check(files) => run_each(files, check_file)
+    :expand(file, options) => run(file, () => expand_file(file, options))
   }
 }
