@@ -1,6 +1,6 @@
 // Puts contradictions into words that can be checked by hand against the file.
 import ./expansion { Conflict, Table }
-import ./listing { Entry, Identity, Tensor }
+import ./listing { Entry, Identity, Tensor, label }
 import ./sums
 import ./swap { Component, Index }
 
@@ -57,7 +57,7 @@ pub fn Sample.explain_sum(self, identity: Identity, full: Table, start: Index) -
 }
 
 fn Sample.equation(self, component: Component) -> Text {
-  "{@tensor.label(component.index, @coordinates)} = {component.value}"
+  "{label(@tensor.name, component.index, @coordinates)} = {component.value}"
 }
 
 fn Sample.contradiction(self, line: Int, problem: Str, take reasons: List<Text>) -> Contradiction {

@@ -23,6 +23,6 @@ pub data Identity { line: Int, equation: Text, terms: List<Swap> }
 pub data Entry { line: Int, component: Component }
 
 // Names a component, as in "Riemann[t,r,t,r]".
-pub fn Tensor.label(self, index: [Size], coordinates: [Text]) -> Text {
-  "{@name}[{index.map(number => coordinates[number]).join(",")}]"
+pub fn label(tensor: Str, index: [Size], coordinates: [Text]) -> Text {
+  "{tensor}[{index.map(number => coordinates[number]).join(",")}]"
 }

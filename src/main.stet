@@ -2,7 +2,9 @@
 import cli
 import io
 import system
+import ./contents
 import ./explain { Contradiction }
+import ./old_python { OldPython }
 import ./parser
 import ./printing
 import ./spacetime { Spacetime, derive }
@@ -11,6 +13,7 @@ import ./spacetime { Spacetime, derive }
 type Command =
   | check(files: Files)             // explain any entries that contradict one another
   | expand(file: cli.File, Expand)  // print the full tables
+  | compare(files: Files)           // compare every component with the old Python reader's
 
 data Expand {
   nonzero: Bool,  // leave out the components that are zero
@@ -21,10 +24,15 @@ type Files = List<cli.File> where it.size > 0
 Command is cli.Cli
 Expand is cli.Cli
 
-type Failure = contradictory(List<Contradiction>) | unreadable(Text)
+type Failure = contradictory(List<Contradiction>) | different(List<Text>) | unreadable(Text)
 
-fn load(file: cli.File) -> Spacetime {
-  text = io.read_text(file.path()) catch e { fail Failure.unreadable("{e.unquoted()}") }
+fn read_text(file: cli.File) -> Text {
+  io.read_text(file.path()) catch e { fail Failure.unreadable("{e.unquoted()}") }
+}
+
+fn load(file: cli.File) -> Spacetime { interpret(file, read_text(file)) }
+
+fn interpret(file: cli.File, text: Str) -> Spacetime {
   listing = parser.parse(text) catch e {
     fail Failure.unreadable("{file.text()}:{e.line}: {e.message}")
   }
@@ -41,12 +49,30 @@ fn expand_file(file: cli.File, options: Expand) {
   printing.each_line(load(file), options.nonzero, line => Console.print(line))
 }
 
+fn compare_file(file: cli.File) {
+  text = read_text(file)
+  ours = contents.of(interpret(file, text))
+  theirs = OldPython.read_file(text) catch e {
+    fail Failure.different(["the old reader refuses it: {e.message}"])
+  }
+
+  differences = contents.differences(ours, theirs)
+  if not differences.is_empty() { fail Failure.different(differences) }
+
+  count = ours.tables.sum(full => full.nonzero.size)
+  Console.print("{file.text()}: both readers agree on every component ({count} nonzero)")
+}
+
 // Runs a command on one file, reports any failure on standard error, and returns the exit code.
 fn run(file: cli.File, command: fn() fails Failure) -> u8 {
   command() catch failure {
     return match failure {
       :contradictory(found) => {
         for contradiction in found { io.print_error(contradiction.report(file.text())) }
+        1
+      }
+      :different(differences) => {
+        for difference in differences { io.print_error("{file.text()}: {difference}") }
         1
       }
       :unreadable(message) => io.report(2, system.unquoted_line(message))
@@ -68,5 +94,6 @@ fn main() -> u8 {
   match command {
     :check(files) => run_each(files, check_file)
     :expand(file, options) => run(file, () => expand_file(file, options))
+    :compare(files) => run_each(files, compare_file)
   }
 }

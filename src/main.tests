@@ -61,3 +61,15 @@ test "expand prints every component, or none if any conflict" with scenarios {
     expect run_command("expand bad") == CommandResult { exit_code: 1, stderr: conflict }
   })
 }
+
+test "compare asks the real old reader" with scenarios {
+  with_tool(() => {
+    expect run_command("compare good")
+      == CommandResult { stdout: "good: both readers agree on every component (3 nonzero)\n" }
+    expect run_command("compare bad") == CommandResult { exit_code: 1, stderr: conflict }
+
+    write_file("tight", field.replace("[] = -3", "[]=-3"))
+    stderr = "tight: the old reader refuses it: ValueError: bad line: []=-3\n"
+    expect run_command("compare tight") == CommandResult { exit_code: 1, stderr }
+  })
+}

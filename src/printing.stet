@@ -1,5 +1,6 @@
 // Lists the full tables. Each line names its point and its tensor, so that it can be found by grep.
 import ./expansion { Table }
+import ./listing { label }
 import ./spacetime { Spacetime }
 import ./swap { Index }
 
@@ -8,7 +9,7 @@ pub fn each_line(spacetime: Spacetime, only_nonzero: Bool, print: fn(Str)) {
   for tensor in spacetime.listing.tensors {
     for point, full in spacetime.tables[tensor.name] {
       each_index(full, tensor.letters.size, coordinates.size, only_nonzero, index => {
-        print("{point}: {tensor.label(index, coordinates)} = {full.value(index)}")
+        print("{point}: {label(tensor.name, index, coordinates)} = {full.value(index)}")
       })
     }
   }
