@@ -7,24 +7,35 @@ import ./explain { Contradiction }
 import ./old_python { OldPython }
 import ./parser
 import ./printing
+import ./rewriting
 import ./spacetime { Spacetime, derive }
 
 // Reads curvature component files, and restores what their symmetries leave out.
 type Command =
-  | check(files: Files)             // explain any entries that contradict one another
-  | expand(file: cli.File, Expand)  // print the full tables
-  | compare(files: Files)           // compare every component with the old Python reader's
+  | check(files: Files)               // explain any entries that contradict one another
+  | expand(file: cli.File, Expand)    // print the full tables
+  | compare(files: Files)             // compare every component with the old Python reader's
+  | rewrite(file: cli.File, Rewrite)  // write the full tables back with the old Python writer
 
 data Expand {
   nonzero: Bool,  // leave out the components that are zero
+}
+
+data Rewrite {
+  out: cli.File?,  // save to this file, in place of printing
 }
 
 type Files = List<cli.File> where it.size > 0
 
 Command is cli.Cli
 Expand is cli.Cli
+Rewrite is cli.Cli { out as "-o --out FILE" }
 
-type Failure = contradictory(List<Contradiction>) | different(List<Text>) | unreadable(Text)
+type Failure =
+  | contradictory(List<Contradiction>)
+  | different(List<Text>)
+  | unreadable(Text)
+  | unwritten(Text)
 
 fn read_text(file: cli.File) -> Text {
   io.read_text(file.path()) catch e { fail Failure.unreadable("{e.unquoted()}") }
@@ -63,6 +74,22 @@ fn compare_file(file: cli.File) {
   Console.print("{file.text()}: both readers agree on every component ({count} nonzero)")
 }
 
+fn rewrite_file(file: cli.File, out: Path?) {
+  loaded = load(file)
+  text = rewriting.write(loaded) catch e { fail Failure.unwritten("{file.text()}: {e.message}") }
+
+  {
+    // The old writer has no comments, so replacing the input would lose those for good.
+    if out is some(path) and io.is_same_file(file.path(), path) {
+      fail Failure.unwritten("{file.text()}: --out can't be the file that's being read")
+    }
+
+    io.save_or_print(out, add => add(text))
+  } catch io.Error(e) {
+    fail Failure.unwritten("{e.unquoted()}")
+  }
+}
+
 // Runs a command on one file, reports any failure on standard error, and returns the exit code.
 fn run(file: cli.File, command: fn() fails Failure) -> u8 {
   command() catch failure {
@@ -76,6 +103,7 @@ fn run(file: cli.File, command: fn() fails Failure) -> u8 {
         1
       }
       :unreadable(message) => io.report(2, system.unquoted_line(message))
+      :unwritten(message) => io.report(3, system.unquoted_line(message))
     }
   }
 
@@ -95,5 +123,6 @@ fn main() -> u8 {
     :check(files) => run_each(files, check_file)
     :expand(file, options) => run(file, () => expand_file(file, options))
     :compare(files) => run_each(files, compare_file)
+    :rewrite(file, options) => run(file, () => rewrite_file(file, options.out?.path()))
   }
 }

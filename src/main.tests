@@ -1,5 +1,5 @@
 // These tests run the real main on a simulated machine.
-import server/scenarios { CommandResult, run_command, write_file }
+import server/scenarios { CommandResult, check_all_or_nothing, read_file, run_command, write_file }
 
 // This is just what the old writer would write.
 const field = """
@@ -72,4 +72,28 @@ test "compare asks the real old reader" with scenarios {
     stderr = "tight: the old reader refuses it: ValueError: bad line: []=-3\n"
     expect run_command("compare tight") == CommandResult { exit_code: 1, stderr }
   })
+}
+
+test "rewrite reproduces the old writer's file, and tidies one that was edited" with scenarios {
+  with_tool(() => {
+    expect run_command("rewrite good") == CommandResult { stdout: field }
+
+    write_file("edited", field.replace("[t,x] = 1/2", "# By hand\n[x,t] = -2/4\n[t,t] = 0"))
+    expect run_command("rewrite edited --out copy") == CommandResult {}
+    expect read_file("copy") == field
+  })
+}
+
+test "rewrite saves nothing from a contradictory file, or over its input" with scenarios {
+  with_tool(() => {
+    expect run_command("rewrite bad -o good") == CommandResult { exit_code: 1, stderr: conflict }
+    expect read_file("good") == field
+
+    stderr = "good: --out can't be the file that's being read\n"
+    expect run_command("rewrite good -o ./good") == CommandResult { exit_code: 3, stderr }
+  })
+}
+
+test "whatever fails, the output is the old file or the whole new one" with scenarios {
+  with_tool(() => check_all_or_nothing("rewrite good -o bad"))
 }

@@ -18,4 +18,5 @@ pub data FullTable { tensor: Text, point: Text, nonzero: Map<List<Size>, Text> }
 
 pub port OldPython {
   read_file(text: Str) readonly -> Contents fails glue.LibraryError
+  write_file(contents: Contents) readonly -> Text fails glue.LibraryError
 }
