@@ -15,3 +15,16 @@
 4. Conflicting entries are reported with the swaps that connect them, and entries that agree are never called a conflict.
 5. A file from the old writer is reproduced byte for byte.
 6. I'm never told that the two readers agree when a component differs.
+
+## Other rules
+- If a file has any contradiction, no command prints, compares or saves any of its tables.
+- The old writer refuses tables that break their symmetries or identities, so contradictions come from later edits.
+- An entry may be repeated, or listed beside one that it follows from, if the values agree.
+- Each entry is reported at most once, against the first listed entry that swaps connect it to. If that first one equals its own negative, mending it may reveal more.
+- A table's identities are checked only once its entries don't conflict. A broken identity is shown once for each combination of listed entries in its sum.
+- A tensor with no `at` line for a point has no table there. An `at` line with no entries is a table of zeros.
+- Upper and lower indices aren't told apart, except by what a tensor is named.
+- `rewrite` gives an edited file the old writer's layout, which drops comments, zeros and entries that follow from others. So it refuses to save over its input.
+- The new reader accepts a byte order mark, and an `=` with no spaces around it. The old one doesn't, and `compare` reports that as a difference.
+- A file without its `end` line is refused, and so is a line with a control character other than a tab.
+- There's no limit on sizes, apart from 52 letters for indices. Every component that follows from an entry is held in memory, and one entry of rank n can lead to n! of them.
