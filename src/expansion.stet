@@ -71,7 +71,6 @@ pub fn expand(symmetries: [Swap], entries: [Component]) -> Table {
 
   var search = Search { symmetries, entries }
   for position in 0..entries.size {
-    invariant search.symmetries == symmetries and search.entries == entries
     invariant if search.conflicts.is_empty() { search.is_settled(search.cells.size) }
     invariant if search.conflicts.is_empty() {
       every entry in entries[..position] { search.holds(entry.index, entry.value) }
@@ -131,7 +130,6 @@ pub proof fn own_negative_is_zero(full: Table, symmetries: [Swap], index: Index,
   claim full.value(index).is_zero()
 
   routes_are_obeyed(full, symmetries, index, steps)
-  negation_laws(full.value(index))
 }
 
 // There are no false alarms. After a conflict, no table at all has both the symmetries and the
@@ -216,7 +214,6 @@ fn Search.add_neighbors(edit self, index: Index, cell: Cell) {
   proof negation_laws(@entries[cell.entry].value)
   symmetries = @symmetries
   for position, symmetry in symmetries {
-    invariant @extends(old self)
     invariant if @conflicts.is_empty() {
       every done in symmetries[..position] { @has_neighbors(index, cell.value, done) }
     }
@@ -251,7 +248,6 @@ fn Search.add_cell(edit self, take index: Index, take cell: Cell) {
   spec second = @entries[cell.entry]
   proof route.joining_connects(@symmetries, first.index, known.route, second.index, cell.route)
   proof negation_laws(first.value)
-  proof negation_laws(second.value)
   joined = route.join(known.route, cell.route)
   @conflicts.push(Conflict { first: known.entry, second: cell.entry, route: joined })
 }

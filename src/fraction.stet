@@ -44,9 +44,6 @@ pub proof fn negation_laws(value: Fraction) {
 
   // Zero is the only fraction that equals its own negative.
   claim (value.negated() == value) == value.is_zero()
-
-  value.numerator.equals_by_value(value.numerator.neg())
-  value.numerator.equals_by_value(value.numerator.neg().neg())
 }
 
 pub fn Fraction.plus(take self, other: Fraction) -> Fraction {

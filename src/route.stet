@@ -39,9 +39,7 @@ pub fn join(out: [Step], back: [Step]) -> Route {
   claim result == out_and_back(out, back)
 
   var route = copy out
-  for at, step in reverse back {
-    invariant out_and_back(route, back[..at]) == out_and_back(out, back)
-
+  for step in reverse back {
     route.push(Step { symmetry: step.symmetry, direction: step.direction.opposite })
   }
 
@@ -67,6 +65,8 @@ pub proof fn joining_connects(
   if back.last() is some(last) {
     rest = back[..back.size - 1]
     undo = Step { symmetry: last.symmetry, direction: last.direction.opposite }
+
+    // Undoing the last step of `back` makes the routes meet one step nearer to `second`.
     symmetries[last.symmetry].is_reversible(destination(symmetries, second, rest), last.direction)
     joining_connects(symmetries, first, out + [undo], second, rest)
   }
