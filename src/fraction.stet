@@ -31,6 +31,8 @@ pub fn Fraction.parse(text: Str) -> Fraction? {
 pub fn Fraction.is_zero(self) -> Bool { @numerator.is_zero() }
 
 pub fn Fraction.negated(self) -> Fraction {
+  claim result.numerator.value() == -@numerator.value() and result.denominator == @denominator
+
   Fraction { numerator: @numerator.neg(), denominator: copy @denominator }
 }
 
