@@ -1,6 +1,8 @@
 // Puts contradictions into words that can be checked by hand against the file.
 import ./expansion { Conflict, Table }
+import ./fraction { negation_laws }
 import ./listing { Entry, Identity, Tensor, label }
+import ./route { changes_sign, destination }
 import ./sums
 import ./swap { Component, Index }
 
@@ -9,21 +11,24 @@ pub data Contradiction { line: Int, summary: Text, reasons: List<Text> }
 // One tensor's listed entries at one point.
 pub data Sample { coordinates: [Text], tensor: read Tensor, point: Str, entries: [Entry] }
 
+pub fn Sample.components(self) -> List<Component> { @entries.map(entry => entry.component) }
+
 pub fn Contradiction.report(self, file_name: Str) -> Text {
   reasons = @reasons.map(reason => "\n  {reason}").join("")
   "{file_name}:{@line}: {@summary}{reasons}"
 }
 
 pub fn Sample.explain_conflict(self, conflict: Conflict) -> Contradiction {
+  proved require conflict.is_real(@tensor.swaps(), @components())
+
   first = @entries[conflict.first]
   second = @entries[conflict.second]
 
   var reasons: List<Text> = ["line {first.line} says {@equation(first.component)}"]
-  var reached = first.component
-  for step in conflict.route {
+  shown = @trail(conflict)
+  for at, step in conflict.route {
     symmetry = @tensor.symmetries[step.symmetry]
-    reached = symmetry.swap.apply(reached, step.direction)
-    reasons.push("so {@equation(reached)}, by {symmetry.equation} on line {symmetry.line}")
+    reasons.push("so {@equation(shown[at + 1])}, by {symmetry.equation} on line {symmetry.line}")
   }
 
   if conflict.first == conflict.second {
@@ -36,6 +41,36 @@ pub fn Sample.explain_conflict(self, conflict: Conflict) -> Contradiction {
 
   reasons.push("but line {second.line} says {@equation(second.component)}")
   @contradiction(second.line, "two entries conflict", reasons)
+}
+
+// Returns the components that an explanation shows: the first entry, and one more for each swap.
+fn Sample.trail(self, conflict: Conflict) -> List<Component> {
+  proved require conflict.is_real(@tensor.swaps(), @components())
+  claim result.size == conflict.route.size + 1 and result[0] == @entries[conflict.first].component
+  claim every at, step in conflict.route {
+    @tensor.symmetries[step.symmetry].swap.connects(result[at], result[at + 1])
+  }
+
+  // It ends at the second entry's index, with another value.
+  claim result[conflict.route.size].index == @entries[conflict.second].component.index
+  claim result[conflict.route.size].value != @entries[conflict.second].component.value
+
+  start = @entries[conflict.first].component
+  var shown: List<Component> = [start]
+  proof negation_laws(start.value)
+  for at, step in conflict.route {
+    invariant shown.size == at + 1 and shown[0] == start
+    invariant shown[at].index == destination(@tensor.swaps(), start.index, conflict.route[..at])
+    invariant shown[at].value
+      == start.value.negated_if(changes_sign(@tensor.swaps(), conflict.route[..at]))
+    invariant every done in 0..at {
+      @tensor.symmetries[conflict.route[done].symmetry].swap.connects(shown[done], shown[done + 1])
+    }
+
+    shown.push(@tensor.symmetries[step.symmetry].swap.apply(shown[at], step.direction))
+  }
+
+  shown
 }
 
 pub fn Sample.explain_sum(self, identity: Identity, full: Table, start: Index) -> Contradiction {

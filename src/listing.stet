@@ -22,6 +22,8 @@ pub data Symmetry { line: Int, equation: Text, swap: Swap }
 pub data Identity { line: Int, equation: Text, terms: List<Swap> }
 pub data Entry { line: Int, component: Component }
 
+pub fn Tensor.swaps(self) -> List<Swap> { @symmetries.map(symmetry => symmetry.swap) }
+
 // Names a component, as in "Riemann[t,r,t,r]".
 pub fn label(tensor: Str, index: [Size], coordinates: [Text]) -> Text {
   "{tensor}[{index.map(number => coordinates[number]).join(",")}]"

@@ -32,10 +32,7 @@ pub fn derive(take listing: Listing) -> Spacetime {
 }
 
 fn derive_table(sample: Sample) -> Table {
-  claim if succeeds {
-    result.obeys(sample.tensor.symmetries.map(symmetry => symmetry.swap))
-  }
-
+  claim if succeeds { result.obeys(sample.tensor.swaps()) }
   claim if succeeds {
     every entry in sample.entries { result.value(entry.component.index) == entry.component.value }
   }
@@ -46,9 +43,7 @@ fn derive_table(sample: Sample) -> Table {
 
   claim if fails Contradictions { found } { not found.is_empty() }
 
-  symmetries = sample.tensor.symmetries.map(symmetry => symmetry.swap)
-  components = sample.entries.map(entry => entry.component)
-  full = expansion.expand(symmetries, components) catch conflicts {
+  full = expansion.expand(sample.tensor.swaps(), sample.components()) catch conflicts {
     fail Contradictions {
       found: conflicts.found.map(conflict => sample.explain_conflict(conflict)),
     }

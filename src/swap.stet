@@ -65,9 +65,19 @@ pub fn Swap.reordered(self, index: [Size], direction: Direction) -> Index {
   }
 }
 
+// The swap's equation, read from left to right, has one component on each side, in either order.
+pub spec fn Swap.connects(self, first: Component, second: Component) -> Bool {
+  first.index.size == @rank()
+    and second.value == first.value.negated_if(@negates)
+    and (second.index == @image(first.index, :forward)
+      or first.index == @image(second.index, :forward))
+}
+
 pub fn Swap.apply(self, component: Component, direction: Direction) -> Component {
   require component.index.size == @rank()
+  claim result.index == @image(component.index, direction) and @connects(component, result)
 
+  proof @is_reversible(component.index, direction)
   Component {
     index: @reordered(component.index, direction),
     value: component.value.negated_if(@negates),
