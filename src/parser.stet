@@ -184,12 +184,17 @@ fn parse_identity(line: Line, letters: Str) -> Identity {
 // Reads a sum such as "-abc + bca - cab".
 fn parse_terms(line: Line, sum: Str, letters: Str) -> List<Swap> {
   signed = sum.trim().replace("-", "+-")
-  signed.trim_prefix("+").split('+').map(term => {
-    word = term.trim_prefix("-").trim()
-    if word.is_empty() { fail line.error("a term is missing") }
-    Swap.between(letters, word, negates: term.starts_with("-"))
-      else fail line.error("`{word}` isn't a reordering of `{letters}`")
-  })
+  signed.trim_prefix("+").split('+').map(term => parse_term(line, term, letters))
+}
+
+fn parse_term(line: Line, term: Str, letters: Str) -> Swap {
+  claim if succeeds { result.spells(letters, term.trim_prefix("-").trim()) }
+  claim if succeeds { result.negates == term.starts_with("-") }
+
+  word = term.trim_prefix("-").trim()
+  if word.is_empty() { fail line.error("a term is missing") }
+  Swap.between(letters, word, negates: term.starts_with("-"))
+    else fail line.error("`{word}` isn't a reordering of `{letters}`")
 }
 
 fn parse_entry(line: Line, coordinates: Coordinates, rank: Size) -> Entry {

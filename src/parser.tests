@@ -32,6 +32,27 @@ test "every part of a file is read" {
   expect scalar.entries["p"][0].component.index == []
 }
 
+type Order = kij | kji | ikj | ijk | jki | jik
+
+data Term { order: Order, negates: Bool }
+
+type Terms = List<Term> where it.size > 0
+
+test "each term of an equation keeps its own sign and order" (terms: Terms) {
+  words = terms.map(term => "{if term.negates { "-" } else { "+" }} {term.order.name}")
+  line = Line { number: 1, text: "" }
+  symmetry = parse_symmetry(Line { ..line, text: "kij = {words[0]}" }, "kij")
+  identity = parse_identity(Line { ..line, text: "{words.join(" ")} = 0" }, "kij")
+
+  // Where each coordinate's number is its letter, a term's index spells its word.
+  expect ([symmetry.swap] + identity.terms).map(
+    swap => (swap.negates, swap.reordered("kij".bytes.map(byte => Size(byte)), :forward))
+  )
+    == (terms[..1] + terms).map(
+      term => (term.negates, term.order.name.bytes.map(byte => Size(byte)))
+    )
+}
+
 test "an editor's spacing, line endings and byte order mark make no difference" {
   edited = "\u{feff}" + sample.replace("[θ,t] = ", "\t[ θ , t ]=").replace("\n", " \r\n")
   expect parse(edited) == parse(sample)
@@ -67,6 +88,7 @@ table Mistake     | from: Str      | to: Str            | line: Int | message: S
   same_tensor     | "tensor R"     | "tensor F"         | 12        | "F is declared twice"
   late_symmetry   | "tensor R"     | "symmetry ab = ba" | 12        | "doesn't belong here"
   same_table      | "tensor R"     | ""                 | 13        | "already has a table at p"
+  beside_end      | "end"          | "end now"          | 15        | "nothing may follow"
   after_end       | "end"          | "end\n[] = 1"      | 16        | "nothing may follow"
 }
 

@@ -21,9 +21,32 @@ spec fn undoes(first: [Size], second: [Size]) -> Bool {
     and every slot, other in first { other < second.size and second[other] == slot }
 }
 
-// Returns none unless `word` has each of the letters exactly once.
+// The letters are all different, and `word` has each of them exactly once.
+spec fn is_reordering(letters: [u8], word: [u8]) -> Bool {
+  word.size == letters.size
+    and letters.all_distinct(letter => letter)
+    and word.all_distinct(letter => letter)
+    and (every letter in word { letters.has(letter) })
+    and every letter in letters { word.has(letter) }
+}
+
+// Wherever `word` has a letter, the swap puts the coordinate that the letter stands for.
+pub spec fn Swap.spells(self, letters: [u8], word: [u8]) -> Bool {
+  @rank() == letters.size and word.size == letters.size and every index: Index {
+    if index.size == letters.size {
+      every to, letter in word {
+        letters.has(letter) and every from, other in letters {
+          if other == letter { @image(index, :forward)[to] == index[from] }
+        }
+      }
+    }
+  }
+}
+
 pub fn Swap.between(letters: [u8], word: [u8], negates: Bool) -> Swap? {
   claim if result is some(swap) { swap.rank() == letters.size and swap.negates == negates }
+  claim if result is some(swap) { swap.spells(letters, word) }
+  claim (result is not none) == is_reordering(letters, word)
 
   sources = word.filter_map(letter => Size.of(try letters.find(letter)))
   targets = letters.filter_map(letter => Size.of(try word.find(letter)))
