@@ -1,8 +1,37 @@
 // Exact fractions of any size.
 import big { Integer, Nat }
+import ./divisors { gcd, greatest_common }
 
 // A Fraction is kept in lowest terms, so `==` compares values.
 pub type Fraction { numerator: Integer, denominator: Nat }
+  claim @denominator.value() > 0 and gcd(@numerator.magnitude.value(), @denominator.value()) == 1
+
+// A fraction as it's taught at school. Nothing is ever cancelled, so claims can be stated plainly.
+pub spec data Ratio { above: Int, below: Int }
+
+pub spec fn Ratio.equals(self, other: Ratio) -> Bool {
+  @below > 0 and other.below > 0 and @above * other.below == other.above * @below
+}
+
+pub spec fn Fraction.ratio(self) -> Ratio {
+  Ratio { above: @numerator.value(), below: @denominator.value() }
+}
+
+// Every conflict is decided by `==`, and this says that it compares the numbers.
+pub proof fn equality_is_by_value(first: Fraction, second: Fraction) {
+  claim (first == second) == first.ratio().equals(second.ratio())
+
+  if first.ratio().equals(second.ratio()) {
+    divisors.lowest_terms_are_unique(
+      first.numerator.magnitude.value(),
+      first.denominator.value(),
+      second.numerator.magnitude.value(),
+      second.denominator.value(),
+    )
+    first.numerator.equals_by_value(second.numerator)
+    first.denominator.equals_by_value(second.denominator)
+  }
+}
 
 pub Fraction is Equal
 
@@ -59,8 +88,15 @@ pub fn Fraction.plus(take self, other: Fraction) -> Fraction {
   lowest_terms(left.add(right), @denominator.mul(other.denominator))
 }
 
-fn lowest_terms(numerator: Integer, denominator: Nat) -> Fraction {
-  common = numerator.magnitude.gcd(denominator)
+fn lowest_terms(take numerator: Integer, take denominator: Nat) -> Fraction {
+  proved require denominator.value() > 0
+  claim result.ratio()
+    .equals(Ratio { above: old numerator.value(), below: old denominator.value() })
+
+  proof divisors.dividing_out(numerator.magnitude.value(), denominator.value())
+  common = greatest_common(numerator.magnitude, denominator)
+  if common.to_u64() == 1 { return Fraction { numerator, denominator } }
+
   magnitude = quotient(numerator.magnitude, common)
   Fraction {
     numerator: Integer.from_sign_and_magnitude(numerator.negative, magnitude),
