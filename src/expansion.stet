@@ -1,5 +1,5 @@
 // Derives a full table from the entries that a file lists, or finds the entries that conflict.
-import ./fraction { Fraction, negation_laws }
+import ./fraction { Fraction, Ratio, negation_laws }
 import ./route { Route, Step, changes_sign, destination, is_declared }
 import ./swap { Component, Index, Swap }
 
@@ -15,7 +15,15 @@ pub data Conflict { first: Size, second: Size, route: Route }
 
 pub data Conflicts { found: List<Conflict> }
 
+pub spec fn Table.ratio(self, index: [Size]) -> Ratio {
+  claim result.below > 0
+
+  @cells.get(index)?.value.ratio() else Ratio { above: 0, below: 1 }
+}
+
 pub fn Table.value(self, index: [Size]) -> Fraction {
+  claim result.ratio() == @ratio(index)
+
   @cells.get(index)?.value else Fraction.zero()
 }
 

@@ -13,6 +13,31 @@ pub spec fn Ratio.equals(self, other: Ratio) -> Bool {
   @below > 0 and other.below > 0 and @above * other.below == other.above * @below
 }
 
+pub spec fn Ratio.plus(self, other: Ratio) -> Ratio {
+  Ratio { above: @above * other.below + other.above * @below, below: @below * other.below }
+}
+
+pub spec fn Ratio.negated_if(self, negates: Bool) -> Ratio {
+  Ratio { above: if negates { -@above } else { @above }, below: @below }
+}
+
+// A sum doesn't depend on how its first term is written.
+pub proof fn sums_of_equals(sum: Ratio, first: Ratio, same: Ratio, second: Ratio) {
+  require sum.equals(first.plus(second)), first.equals(same), second.below > 0
+  claim sum.equals(same.plus(second))
+
+  prove first.plus(second).equals(same.plus(second))
+
+  equals_is_transitive(sum, first.plus(second), same.plus(second))
+}
+
+proof fn equals_is_transitive(first: Ratio, second: Ratio, third: Ratio) {
+  require first.equals(second), second.equals(third)
+  claim first.equals(third)
+
+  prove first.above * third.below * second.below == third.above * first.below * second.below
+}
+
 pub spec fn Fraction.ratio(self) -> Ratio {
   Ratio { above: @numerator.value(), below: @denominator.value() }
 }
@@ -42,7 +67,7 @@ pub Fraction is Shown {
 }
 
 pub fn Fraction.zero() -> Fraction {
-  claim result.is_zero()
+  claim result.ratio() == Ratio { above: 0, below: 1 }
 
   Fraction { numerator: Integer.from_int(0), denominator: Nat.from_u64(1) }
 }
@@ -57,7 +82,11 @@ pub fn Fraction.parse(text: Str) -> Fraction? {
   lowest_terms(Integer.from_sign_and_magnitude(text.starts_with("-"), magnitude), denominator)
 }
 
-pub fn Fraction.is_zero(self) -> Bool { @numerator.is_zero() }
+pub fn Fraction.is_zero(self) -> Bool {
+  claim result == (@ratio().above == 0)
+
+  @numerator.is_zero()
+}
 
 pub fn Fraction.negated(self) -> Fraction {
   claim result.numerator.value() == -@numerator.value() and result.denominator == @denominator
@@ -66,6 +95,8 @@ pub fn Fraction.negated(self) -> Fraction {
 }
 
 pub fn Fraction.negated_if(self, negates: Bool) -> Fraction {
+  claim result.ratio() == @ratio().negated_if(negates)
+
   if negates { @negated() } else { self }
 }
 
@@ -78,14 +109,31 @@ pub proof fn negation_laws(value: Fraction) {
 }
 
 pub fn Fraction.plus(take self, other: Fraction) -> Fraction {
-  claim if old @is_zero() and other.is_zero() { result.is_zero() }
+  claim result.ratio().equals((old self).ratio().plus(other.ratio()))
 
   if other.is_zero() { return self }
   if @is_zero() { return other }
+  if @denominator == other.denominator {
+    return lowest_terms(@numerator.add(other.numerator), @denominator)
+  }
 
-  left = @numerator.mul(other.denominator.to_integer())
-  right = other.numerator.mul(@denominator.to_integer())
-  lowest_terms(left.add(right), @denominator.mul(other.denominator))
+  // A table's denominators share most of their factors, so their least common multiple is much
+  // shorter than their product, and quicker to reduce.
+  common = greatest_common(@denominator, other.denominator)
+  our_scale = quotient(other.denominator, common)
+  their_scale = quotient(@denominator, common)
+  denominator = @denominator.mul(our_scale)
+  numerator =
+    @numerator.mul(our_scale.to_integer()).add(other.numerator.mul(their_scale.to_integer()))
+
+  proof divisors.dividing_out(@denominator.value(), other.denominator.value())
+  spec exact = @ratio().plus(other.ratio())
+  spec scaled = Ratio { above: numerator.value(), below: denominator.value() }
+  prove exact.above == scaled.above * common.value()
+    and exact.below == scaled.below * common.value()
+  sum = lowest_terms(numerator, denominator)
+  proof equals_is_transitive(sum.ratio(), scaled, exact)
+  sum
 }
 
 fn lowest_terms(take numerator: Integer, take denominator: Nat) -> Fraction {

@@ -38,7 +38,7 @@ fn derive_table(sample: Sample) -> Table {
   }
 
   claim if succeeds {
-    every identity in sample.tensor.identities { sums.broken_at(identity.terms, result).is_empty() }
+    every identity in sample.tensor.identities { sums.add_up_to_zero(identity.terms, result) }
   }
 
   claim if fails Contradictions { found } { not found.is_empty() }

@@ -1,16 +1,40 @@
 // Checks a sum identity, such as abcd + acdb + adbc = 0, against a full table.
 import ./expansion { Table }
-import ./fraction { Fraction }
+import ./fraction { Fraction, Ratio }
 import ./swap { Index, Swap }
 
-// Adds up the terms, with the tensor's letters standing for the coordinates in `index`.
+// What the terms add up to, with the tensor's letters standing for the coordinates in `index`.
+pub spec fn exact_sum(terms: [Swap], full: Table, index: [Size]) -> Ratio {
+  claim result.below > 0
+  claim result.above == 0
+    or any term in terms { full.ratio(term.image(index, :forward)).above != 0 }
+
+  last = terms.last() else return Ratio { above: 0, below: 1 }
+  value = full.ratio(last.image(index, :forward)).negated_if(last.negates)
+  exact_sum(terms[..terms.size - 1], full, index).plus(value)
+}
+
+pub spec fn add_up_to_zero(terms: [Swap], full: Table) -> Bool {
+  every index: Index { exact_sum(terms, full, index).above == 0 }
+}
+
 pub fn total(terms: [Swap], full: Table, index: Index) -> Fraction {
-  claim result.is_zero()
-    or any term in terms { not full.value(term.image(index, :forward)).is_zero() }
+  claim result.ratio().equals(exact_sum(terms, full, index))
+  claim result.is_zero() == (exact_sum(terms, full, index).above == 0)
 
   var sum = Fraction.zero()
-  for term in terms {
-    sum = sum.plus(full.value(term.reordered(index, :forward)).negated_if(term.negates))
+  for at, term in terms {
+    invariant sum.ratio().equals(exact_sum(terms[..at], full, index))
+
+    value = full.value(term.reordered(index, :forward)).negated_if(term.negates)
+    spec before = sum.ratio()
+    sum = sum.plus(value)
+    proof fraction.sums_of_equals(
+      sum.ratio(),
+      before,
+      exact_sum(terms[..at], full, index),
+      value.ratio(),
+    )
   }
 
   sum
@@ -19,19 +43,15 @@ pub fn total(terms: [Swap], full: Table, index: Index) -> Fraction {
 // Returns indexes at which the terms don't add up to zero. One wrong entry breaks many reorderings
 // of the same sum, so there's just one index for each set of listed entries that's involved.
 pub fn broken_at(terms: [Swap], full: Table) -> List<Index> {
-  claim every index in result { not total(terms, full, index).is_zero() }
-  claim if result.is_empty() {
-    every index: Index {
-      if total(terms, full, index) returns sum { sum.is_zero() }
-    }
-  }
+  claim every index in result { exact_sum(terms, full, index).above != 0 }
+  claim result.is_empty() == add_up_to_zero(terms, full)
 
   var broken = List<Index>(), reported = Set<List<Size>>()
   suspects = candidates(terms, full)
   for index in suspects {
     invariant broken.is_empty() == reported.is_empty()
     invariant if broken.is_empty() {
-      every done in suspects { _rest.has(done) or total(terms, full, done).is_zero() }
+      every done in suspects { _rest.has(done) or exact_sum(terms, full, done).above == 0 }
     }
 
     if total(terms, full, index).is_zero() { continue }

@@ -1,3 +1,4 @@
+import arrays
 import ./expansion { expand }
 import ./swap { Component }
 
@@ -34,6 +35,47 @@ test "a sum is found even where the component at its own index is zero" {
   full = expand([], [Component { index: [0, 1, 2, 3], value }])
   expect broken_at(swaps("-bcda"), full) == [[3, 0, 1, 2]]
   expect total(swaps("-bcda"), full, [3, 0, 1, 2]) == value.negated()
+}
+
+type Slot = Size where it < 2
+type Numerator = Int where -3 <= it <= 3
+type Denominator = Int where 1 <= it <= 4
+type Order = abcd | bacd | acdb | adbc | bcda
+
+data Term { order: Order, negates: Bool }
+
+// The model has every component in twelfths, so it adds only Ints.
+test "an identity is broken just where a dense model says so" (
+  terms: List<Term>,
+  values: Map<[Slot; 4], (Numerator, Denominator)>,
+) {
+  full = expand([], values.map((index, value) => Component {
+    index: index.map(slot => Size(slot)),
+    value: Fraction.parse("{value.0}/{value.1}") else panic("this is a fraction"),
+  }))
+
+  parsed =
+    swaps(terms.map(term => "{if term.negates { "-" } else { "" }}{term.order.name}").join(" "))
+  reported = broken_at(parsed, full)
+
+  // There's one report for each combination of listed entries that's in a broken sum.
+  var broken = Set<List<List<Slot>>>(), shown = List<List<List<Slot>>>()
+  for number in 0..16 {
+    index: Index = [number / 8, number / 4 % 2, number / 2 % 2, number % 2]
+    var twelfths = 0, listed = List<List<Slot>>()
+    for term in terms {
+      key = arrays.map([0, 1, 2, 3], at => Slot(index[term.order.name[at] - 'a']))
+      (above, below) = values.get(key) else continue
+      twelfths += (if term.negates { -12 } else { 12 }) * above / below
+      listed.push(copy key[..])
+    }
+
+    expect total(parsed, full, index) == Fraction.parse("{twelfths}/12")
+    if twelfths != 0 { broken.add(listed.sorted()) }
+    if reported.has(index) { shown.push(listed.sorted()) }
+  }
+
+  expect shown.sorted() == broken.keys().sorted()
 }
 
 test "separate mistakes are each reported" {
