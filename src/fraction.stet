@@ -1,4 +1,6 @@
 // Exact fractions of any size.
+part proofs/fraction
+
 import big { Integer, Nat }
 import ./divisors { gcd, greatest_common }
 
@@ -19,23 +21,6 @@ pub spec fn Ratio.plus(self, other: Ratio) -> Ratio {
 
 pub spec fn Ratio.negated_if(self, negates: Bool) -> Ratio {
   Ratio { above: if negates { -@above } else { @above }, below: @below }
-}
-
-// A sum doesn't depend on how its first term is written.
-pub proof fn sums_of_equals(sum: Ratio, first: Ratio, same: Ratio, second: Ratio) {
-  require sum.equals(first.plus(second)), first.equals(same), second.below > 0
-  claim sum.equals(same.plus(second))
-
-  prove first.plus(second).equals(same.plus(second))
-
-  equals_is_transitive(sum, first.plus(second), same.plus(second))
-}
-
-proof fn equals_is_transitive(first: Ratio, second: Ratio, third: Ratio) {
-  require first.equals(second), second.equals(third)
-  claim first.equals(third)
-
-  prove first.above * third.below * second.below == third.above * first.below * second.below
 }
 
 pub spec fn Fraction.ratio(self) -> Ratio {
@@ -62,8 +47,48 @@ pub Fraction is Equal
 
 pub Fraction is Shown {
   fn text(self) -> Text {
-    if @denominator.to_u64() == 1 { "{@numerator}" } else { "{@numerator}/{@denominator}" }
+    claim result == @spelling()
+
+    above = @numerator.decimal()
+    if @denominator.to_u64() == 1 { above } else { "{above}/{@denominator.decimal()}" }
   }
+}
+
+pub spec fn Fraction.spelling(self) -> [u8] {
+  above = signed_decimal(@numerator.value())
+  if @denominator.value() == 1 { above } else { above + ['/'] + decimal(@denominator.value()) }
+}
+
+spec fn is_number(text: [u8]) -> Bool {
+  text.size > 0 and every digit in text { '0' <= digit <= '9' }
+}
+
+spec fn is_fraction(text: [u8]) -> Bool {
+  digits = if text.size > 0 and text[0] == '-' { text[1..] } else { text }
+  slash = digits.find('/') else return is_number(digits)
+  is_number(digits[..slash]) and is_number(digits[slash + 1..]) and meaning(text).below > 0
+}
+
+// The number that text such as "-4/54" stands for.
+pub spec fn meaning(text: [u8]) -> Ratio {
+  is_negative = text.size > 0 and text[0] == '-'
+  digits = if is_negative { text[1..] } else { text }
+  slash = digits.find('/') else digits.size
+  Ratio {
+    above: value_of_digits(digits[..slash], 10),
+    below: if slash < digits.size { value_of_digits(digits[slash + 1..], 10) } else { 1 },
+  }.negated_if(is_negative)
+}
+
+// What's printed reads back as the same number. So comparing fractions by their text, as `compare`
+// and `rewrite` do, hides no difference.
+pub proof fn spelling_is_exact(first: Fraction, second: Fraction) {
+  claim is_fraction(first.spelling()) and meaning(first.spelling()) == first.ratio()
+  claim (first.spelling() == second.spelling()) == (first == second)
+
+  spelling_reads_back(first)
+  spelling_reads_back(second)
+  equality_is_by_value(first, second)
 }
 
 pub fn Fraction.zero() -> Fraction {
@@ -74,6 +99,9 @@ pub fn Fraction.zero() -> Fraction {
 
 // Reads text such as "3" or "-2/27", which needn't be in lowest terms.
 pub fn Fraction.parse(text: Str) -> Fraction? {
+  claim (result is not none) == is_fraction(text)
+  claim if result is some(value) { value.ratio().equals(meaning(text)) }
+
   (above, below) = text.trim_prefix("-").cut('/')
   magnitude = try Nat.parse_decimal(above, max_digits: text.size)
   denominator = try Nat.parse_decimal(below else "1", max_digits: text.size)
