@@ -22,6 +22,26 @@ pub data Symmetry { line: Int, equation: Text, swap: Swap }
 pub data Identity { line: Int, equation: Text, terms: List<Swap> }
 pub data Entry { line: Int, component: Component }
 
+// Tables are found by a tensor's name, so a second tensor with that name would hide the first.
+pub spec fn Listing.is_well_formed(self) -> Bool {
+  @tensors.all_distinct(tensor => tensor.name)
+    and every tensor in @tensors { tensor.is_well_formed(@coordinates.size) }
+}
+
+pub spec fn Tensor.is_well_formed(self, dimension: Int) -> Bool {
+  (every symmetry in @symmetries { symmetry.swap.rank() == @letters.size })
+    and (every identity in @identities {
+      every term in identity.terms { term.rank() == @letters.size }
+    })
+    and every _, entries in @entries {
+      every entry in entries { entry.fits(@letters.size, dimension) }
+    }
+}
+
+pub spec fn Entry.fits(self, rank: Int, dimension: Int) -> Bool {
+  @component.index.size == rank and every number in @component.index { number < dimension }
+}
+
 pub fn Tensor.swaps(self) -> List<Swap> { @symmetries.map(symmetry => symmetry.swap) }
 
 // Names a component, as in "Riemann[t,r,t,r]".

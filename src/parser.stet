@@ -13,7 +13,13 @@ type Reader { lines: Deque<Line>, last_number: Int }
 // Maps each coordinate's name to its number.
 type Coordinates = Map<Text, Size>
 
+spec fn are_numbered(coordinates: Coordinates) -> Bool {
+  every _, number in coordinates { number < coordinates.size }
+}
+
 pub fn parse(text: Str) -> Listing {
+  claim if succeeds { result.is_well_formed() }
+
   var reader = Reader.new(text)
   version = reader.required("curvature-components")
   if version.text != "1" { fail version.error("only version 1 of the format is known") }
@@ -26,12 +32,19 @@ pub fn parse(text: Str) -> Listing {
 
   var tensors = List<Tensor>(), names = Set<Text>()
   while reader.optional("tensor") is some(line) {
+    invariant tensors.all_distinct(done => done.name)
+    invariant every done in tensors {
+      names.has(done.name) and done.is_well_formed(coordinates.size)
+    }
+
     var tensor = reader.header(line)
     if not names.add(tensor.name) {
       fail line.error("the tensor {tensor.name} is declared twice")
     }
 
     while reader.optional("at") is some(point) {
+      invariant tensor.is_well_formed(coordinates.size)
+
       if not points.has(point.text) { fail point.error("no point is named `{point.text}`") }
       if tensor.entries.has(point.text) {
         fail point.error("{tensor.name} already has a table at {point.text}")
@@ -109,6 +122,8 @@ fn Reader.points(edit self, dimension: Size) -> Map<Text, List<Fraction>> {
 
 // Reads the symmetries and identities that follow a line such as "tensor Riemann abcd".
 fn Reader.header(edit self, first: Line) -> Tensor {
+  claim if succeeds { result.is_well_formed(0) and result.entries.is_empty() }
+
   (name, letters) = match first.text.words().list() {
     [only] => (only, "")
     [before, after] => (before, after)
@@ -133,6 +148,11 @@ fn Reader.header(edit self, first: Line) -> Tensor {
 }
 
 fn Reader.entries(edit self, coordinates: Coordinates, rank: Size) -> List<Entry> {
+  proved require are_numbered(coordinates)
+  claim if succeeds {
+    every entry in result { entry.fits(rank, coordinates.size) }
+  }
+
   var entries = List<Entry>()
   while @lines.first() is some(line) and line.text.starts_with("[") {
     entries.push(parse_entry(line, coordinates, rank))
@@ -155,6 +175,8 @@ fn parse_value(line: Line, word: Str) -> Fraction {
 }
 
 fn parse_coordinates(line: Line) -> Coordinates {
+  claim if succeeds { are_numbered(result) }
+
   var coordinates = Coordinates()
   for word in line.text.words() {
     if coordinates.has(word) { fail line.error("the coordinate {word} is declared twice") }
@@ -183,6 +205,10 @@ fn parse_identity(line: Line, letters: Str) -> Identity {
 
 // Reads a sum such as "-abc + bca - cab".
 fn parse_terms(line: Line, sum: Str, letters: Str) -> List<Swap> {
+  claim if succeeds {
+    every term in result { term.rank() == letters.size }
+  }
+
   signed = sum.trim().replace("-", "+-")
   signed.trim_prefix("+").split('+').map(term => parse_term(line, term, letters))
 }
@@ -198,6 +224,9 @@ fn parse_term(line: Line, term: Str, letters: Str) -> Swap {
 }
 
 fn parse_entry(line: Line, coordinates: Coordinates, rank: Size) -> Entry {
+  proved require are_numbered(coordinates)
+  claim if succeeds { result.fits(rank, coordinates.size) }
+
   (inside, after) = line.text.trim_prefix("[").cut(']')
   value =
     after?.trim().strip_prefix("=") else fail line.error("expected an entry, as in `[t,r] = -2/27`")
