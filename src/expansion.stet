@@ -58,6 +58,18 @@ spec fn is_derived(index: [Size], cell: Cell, symmetries: [Swap], entries: [Comp
     and entry.value.negated_if(changes_sign(symmetries, cell.route)) == cell.value
 }
 
+// The table has the symmetries and the listed values, and nothing that's made up.
+pub spec fn Table.expands(self, symmetries: [Swap], entries: [Component]) -> Bool {
+  @obeys(symmetries)
+    and (every entry in entries { @value(entry.index) == entry.value })
+    and @follows_from(symmetries, entries)
+}
+
+pub spec fn Table.agrees_with(self, other: Table) -> Bool {
+  (every index, cell in @cells { other.value(index) == cell.value })
+    and every index, cell in other.cells { @value(index) == cell.value }
+}
+
 pub spec fn Conflict.is_real(self, symmetries: [Swap], entries: [Component]) -> Bool {
   first = entries.get(@first) else return false
   second = entries.get(@second) else return false
@@ -153,6 +165,29 @@ pub proof fn no_table_fits(
   claim any entry in entries { full.value(entry.index) != entry.value }
 
   routes_are_obeyed(full, symmetries, entries[conflict.first].index, conflict.route)
+}
+
+// The symmetries and the entries leave no choice about any component.
+pub proof fn expansions_agree(
+  first: Table,
+  second: Table,
+  symmetries: [Swap],
+  entries: [Component],
+) {
+  require first.expands(symmetries, entries), second.expands(symmetries, entries)
+  require every symmetry in symmetries {
+    every entry in entries { symmetry.rank() == entry.index.size }
+  }
+
+  claim first.agrees_with(second)
+
+  prove every index, cell in first.cells { second.value(index) == cell.value } by {
+    routes_are_obeyed(second, symmetries, entries[cell.entry].index, cell.route)
+  }
+
+  prove every index, cell in second.cells { first.value(index) == cell.value } by {
+    routes_are_obeyed(first, symmetries, entries[cell.entry].index, cell.route)
+  }
 }
 
 // A table that's being filled in.

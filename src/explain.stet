@@ -1,7 +1,7 @@
 // Puts contradictions into words that can be checked by hand against the file.
 import ./expansion { Conflict, Table }
 import ./fraction { negation_laws }
-import ./listing { Entry, Identity, Tensor, label }
+import ./listing { Entry, Identity, Tensor, components, label }
 import ./route { changes_sign, destination }
 import ./sums
 import ./swap { Component, Index }
@@ -11,15 +11,13 @@ pub data Contradiction { line: Int, summary: Text, reasons: List<Text> }
 // One tensor's listed entries at one point.
 pub data Sample { coordinates: [Text], tensor: read Tensor, point: Str, entries: [Entry] }
 
-pub fn Sample.components(self) -> List<Component> { @entries.map(entry => entry.component) }
-
 pub fn Contradiction.report(self, file_name: Str) -> Text {
   reasons = @reasons.map(reason => "\n  {reason}").join("")
   "{file_name}:{@line}: {@summary}{reasons}"
 }
 
 pub fn Sample.explain_conflict(self, conflict: Conflict) -> Contradiction {
-  proved require conflict.is_real(@tensor.swaps(), @components())
+  proved require conflict.is_real(@tensor.swaps(), components(@entries))
 
   first = @entries[conflict.first]
   second = @entries[conflict.second]
@@ -45,7 +43,7 @@ pub fn Sample.explain_conflict(self, conflict: Conflict) -> Contradiction {
 
 // Returns the components that an explanation shows: the first entry, and one more for each swap.
 fn Sample.trail(self, conflict: Conflict) -> List<Component> {
-  proved require conflict.is_real(@tensor.swaps(), @components())
+  proved require conflict.is_real(@tensor.swaps(), components(@entries))
   claim result.size == conflict.route.size + 1 and result[0] == @entries[conflict.first].component
   claim every at, step in conflict.route {
     @tensor.symmetries[step.symmetry].swap.connects(result[at], result[at + 1])
@@ -74,6 +72,8 @@ fn Sample.trail(self, conflict: Conflict) -> List<Component> {
 }
 
 pub fn Sample.explain_sum(self, identity: Identity, full: Table, start: Index) -> Contradiction {
+  proved require sums.exact_sum(identity.terms, full, start).above != 0
+
   var reasons = List<Text>()
   for term in identity.terms {
     index = term.reordered(start, :forward)

@@ -44,6 +44,8 @@ pub spec fn Entry.fits(self, rank: Int, dimension: Int) -> Bool {
 
 pub fn Tensor.swaps(self) -> List<Swap> { @symmetries.map(symmetry => symmetry.swap) }
 
+pub fn components(entries: [Entry]) -> List<Component> { entries.map(entry => entry.component) }
+
 // Names a component, as in "Riemann[t,r,t,r]".
 pub fn label(tensor: Str, index: [Size], coordinates: [Text]) -> Text {
   "{tensor}[{index.map(number => coordinates[number]).join(",")}]"

@@ -18,6 +18,16 @@ pub spec fn add_up_to_zero(terms: [Swap], full: Table) -> Bool {
   every index: Index { exact_sum(terms, full, index).above == 0 }
 }
 
+pub proof fn same_table_same_sum(terms: [Swap], first: Table, second: Table, index: Index) {
+  require first.agrees_with(second)
+  claim exact_sum(terms, first, index) == exact_sum(terms, second, index)
+
+  if terms.last() is some(last) {
+    same_table_same_sum(terms[..terms.size - 1], first, second, index)
+    prove first.ratio(last.image(index, :forward)) == second.ratio(last.image(index, :forward))
+  }
+}
+
 pub fn total(terms: [Swap], full: Table, index: Index) -> Fraction {
   claim result.ratio().equals(exact_sum(terms, full, index))
   claim result.is_zero() == (exact_sum(terms, full, index).above == 0)
