@@ -10,6 +10,24 @@ pub type Spacetime {
   pub readonly listing: Listing,
   pub readonly tables: Map<Text, Map<Text, Table>>,  // The keys are a tensor's name and a point's.
 }
+  claim @listing.is_well_formed()
+  claim are_derived(@tables, @listing.tensors)
+
+// There's a full table for each `at` line and for nothing else, in the file's order.
+spec fn are_derived(tables: Map<Text, Map<Text, Table>>, tensors: [Tensor]) -> Bool {
+  tables.size == tensors.size and every at, tensor in tensors {
+    tables.entry_list()[at].key == tensor.name
+      and are_full_tables(tables.entry_list()[at].value, tensor, tensor.entries.size)
+  }
+}
+
+// These are the full tables at the first `count` of the tensor's points.
+spec fn are_full_tables(by_point: Map<Text, Table>, tensor: Tensor, count: Int) -> Bool {
+  by_point.size == count and count <= tensor.entries.size and every at in 0..count {
+    (derived, listed) = (by_point.entry_list()[at], tensor.entries.entry_list()[at])
+    derived.key == listed.key and is_full_table(derived.value, tensor, listed.value)
+  }
+}
 
 spec fn is_full_table(full: Table, tensor: Tensor, entries: [Entry]) -> Bool {
   full.expands(tensor.swaps(), components(entries))
@@ -22,25 +40,57 @@ spec fn is_contradictory(tensor: Tensor, entries: [Entry]) -> Bool {
 
 pub data Contradictions { found: List<Contradiction> }
 
+spec fn has_contradiction(tensor: Tensor) -> Bool {
+  any _, entries in tensor.entries { is_contradictory(tensor, entries) }
+}
+
 pub fn derive(take listing: Listing) -> Spacetime {
   proved require listing.is_well_formed()
+  claim if succeeds { identical(result.listing, old listing) }
+  claim if fails Contradictions { found } {
+    not found.is_empty() and any tensor in (old listing).tensors { has_contradiction(tensor) }
+  }
 
   var tables = Map<Text, Map<Text, Table>>(), found = List<Contradiction>()
-  for tensor in listing.tensors {
-    var by_point = Map<Text, Table>()
-    for point, entries in tensor.entries {
-      sample = Sample { coordinates: listing.coordinates, tensor, point, entries }
-      by_point[point] = derive_table(sample) catch contradictions {
-        found.extend(contradictions.found)
-        continue
-      }
+  for at, tensor in listing.tensors {
+    invariant if found.is_empty() {
+      are_derived(tables, listing.tensors[..at])
+    } else {
+      any done in listing.tensors { has_contradiction(done) }
     }
 
-    tables[tensor.name] = by_point
+    tables[tensor.name] = derive_tensor(tensor, listing.coordinates) catch contradictions {
+      found.extend(contradictions.found)
+      continue
+    }
   }
 
   if not found.is_empty() { fail Contradictions { found } }
   Spacetime { listing, tables }
+}
+
+fn derive_tensor(tensor: Tensor, coordinates: [Text]) -> Map<Text, Table> {
+  proved require tensor.is_well_formed(coordinates.size)
+  claim if succeeds { are_full_tables(result, tensor, tensor.entries.size) }
+  claim if fails Contradictions { found } { not found.is_empty() and has_contradiction(tensor) }
+
+  var by_point = Map<Text, Table>(), found = List<Contradiction>()
+  for point, entries in tensor.entries {
+    invariant if found.is_empty() {
+      are_full_tables(by_point, tensor, tensor.entries.size - _rest.size())
+    } else {
+      has_contradiction(tensor)
+    }
+
+    sample = Sample { coordinates, tensor, point, entries }
+    by_point[point] = derive_table(sample) catch contradictions {
+      found.extend(contradictions.found)
+      continue
+    }
+  }
+
+  if not found.is_empty() { fail Contradictions { found } }
+  by_point
 }
 
 fn derive_table(sample: Sample) -> Table {

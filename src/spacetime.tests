@@ -45,6 +45,26 @@ test "an entry may equal its own negative only by a series of swaps" {
     """
 }
 
+test "a contradiction in one tensor doesn't hide one in the next" {
+  expect report("[t,x,t,x] = 0\n[t,x,t,x] = 1\ntensor S\nat q\n[] = 1\n[] = 2\nat p\n[] = 3") == """
+    f:12: R at p: two entries conflict
+      line 11 says R[t,x,t,x] = 0
+      but line 12 says R[t,x,t,x] = 1
+    f:16: S at q: two entries conflict
+      line 15 says S[] = 1
+      but line 16 says S[] = 2
+    """
+}
+
+test "each identity is checked, and not only the first" {
+  expect report("tensor S ab\nidentity ab - ab = 0\nidentity ab + ba = 0\nat p\n[t,t] = 1") == """
+    f:13: S at p: the identity ab + ba = 0 is broken
+      S[t,t] = 1, from line 15
+      S[t,t] = 1, from line 15
+      and these add up to 2
+    """
+}
+
 test "a broken identity shows each term, and a conflict at another point doesn't hide it" {
   expect report("[t,x,t,x] = 0\n[t,x,t,x] = 1\nat q\n[t,x,y,z] = 1/2\n[x,y,t,z] = 1/3") == """
     f:12: R at p: two entries conflict
