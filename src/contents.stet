@@ -5,7 +5,64 @@ import ./old_python { Contents, FullTable, Header, Term }
 import ./spacetime { Spacetime }
 import ./swap { Index, Swap }
 
+// Every table is there, and nothing else is.
+pub spec fn has_tables(tables: [FullTable], spacetime: Spacetime) -> Bool {
+  (every tensor, by_point in spacetime.tables {
+    every point, full in by_point {
+      any item in tables {
+        item.tensor == tensor and item.point == point and has_values(item.nonzero, full)
+      }
+    }
+  }) and every item in tables { comes_from(item, spacetime) }
+}
+
+spec fn comes_from(item: FullTable, spacetime: Spacetime) -> Bool {
+  by_point = spacetime.tables.get(item.tensor) else return false
+  by_point.get(item.point) is some(full) and has_values(item.nonzero, full)
+}
+
+// Every component that isn't zero is there with its exact value, and nothing else is.
+spec fn has_values(values: Map<Index, Text>, full: Table) -> Bool {
+  every index: Index {
+    match values.get(index) {
+      some(text) => not full.value(index).is_zero() and text == full.value(index).spelling()
+      none => full.value(index).is_zero()
+    }
+  }
+}
+
+spec fn has_header(written: Header, tensor: Tensor) -> Bool {
+  written.name == tensor.name
+    and written.letters == tensor.letters
+    and are_spelled(written.symmetries, tensor.swaps(), tensor.letters)
+    and written.identities.size == tensor.identities.size
+    and every at, identity in tensor.identities {
+      are_spelled(written.identities[at], identity.terms, tensor.letters)
+    }
+}
+
+spec fn are_spelled(terms: [Term], swaps: [Swap], letters: [u8]) -> Bool {
+  terms.size == swaps.size and every at, reordering in swaps {
+    terms[at].negates == reordering.negates and reordering.spells(letters, terms[at].word)
+  }
+}
+
 pub fn of(spacetime: Spacetime) -> Contents {
+  claim has_tables(result.tables, spacetime)
+  claim result.tables.size == spacetime.tables.values().sum(by_point => by_point.size)
+  claim result.title == spacetime.listing.title
+  claim result.coordinates == spacetime.listing.coordinates
+  claim result.points.size == spacetime.listing.points.size
+  claim every at, point in spacetime.listing.points.entry_list() {
+    (name, values) = result.points[at]
+    name == point.key
+      and values.size == point.value.size
+      and every slot, value in point.value { values[slot] == value.spelling() }
+  }
+
+  claim result.headers.size == spacetime.listing.tensors.size
+  claim every at, tensor in spacetime.listing.tensors { has_header(result.headers[at], tensor) }
+
   var tables = List<FullTable>()
   for tensor, by_point in spacetime.tables {
     for point, full in by_point {
@@ -17,17 +74,24 @@ pub fn of(spacetime: Spacetime) -> Contents {
   Contents {
     title: declared.title,
     coordinates: declared.coordinates,
-    points: declared.points.map((name, values) => (name, values.map(value => "{value}"))),
+    points: declared.points.map((name, values) => (name, values.map(value => value.text()))),
     headers: declared.tensors.map(header),
     tables,
   }
 }
 
 fn nonzero(full: Table) -> Map<Index, Text> {
-  Map.of(full.nonzero_indexes(), index => (index, "{full.value(index)}"))
+  claim has_values(result, full)
+
+  var values = Map<Index, Text>()
+  for index in full.nonzero_indexes() { values[index] = full.value(index).text() }
+  values
 }
 
 fn header(tensor: Tensor) -> Header {
+  proved require tensor.letters.bytes.all_distinct(letter => letter)
+  claim has_header(result, tensor)
+
   Header {
     name: tensor.name,
     letters: tensor.letters,
@@ -37,6 +101,9 @@ fn header(tensor: Tensor) -> Header {
 }
 
 fn term(reordering: Swap, letters: Str) -> Term {
+  proved require letters.bytes.all_distinct(letter => letter)
+  claim result.negates == reordering.negates and reordering.spells(letters, result.word)
+
   var word = ""
   for letter in reordering.reordered(letters.bytes.map(byte => Size(byte)), :forward) {
     word.push(u8(letter))

@@ -29,7 +29,8 @@ pub spec fn Listing.is_well_formed(self) -> Bool {
 }
 
 pub spec fn Tensor.is_well_formed(self, dimension: Int) -> Bool {
-  (every symmetry in @symmetries { symmetry.swap.rank() == @letters.size })
+  @letters.bytes.all_distinct(letter => letter)
+    and (every symmetry in @symmetries { symmetry.swap.rank() == @letters.size })
     and (every identity in @identities {
       every term in identity.terms { term.rank() == @letters.size }
     })
