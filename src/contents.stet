@@ -1,5 +1,6 @@
 // Converts a Spacetime to the form that the old Python code uses, and compares two such readings.
 import ./expansion { Table }
+import ./fraction { Fraction }
 import ./listing { Tensor, label }
 import ./old_python { Contents, FullTable, Header, Term }
 import ./spacetime { Spacetime }
@@ -78,6 +79,33 @@ pub fn of(spacetime: Spacetime) -> Contents {
     headers: declared.tensors.map(header),
     tables,
   }
+}
+
+// If two files' contents are equal, no table or component was changed or lost between them.
+pub proof fn equal_contents_keep_tables(
+  first: Spacetime,
+  ours: Contents,
+  second: Spacetime,
+  theirs: Contents,
+) {
+  require has_tables(ours.tables, first), has_tables(theirs.tables, second), ours == theirs
+  claim first.is_kept_in(second)
+
+  prove every left: Fraction {
+    every right: Fraction { (left.spelling() == right.spelling()) == (left == right) }
+  } by {
+    fraction.spelling_is_exact(left, right)
+  }
+
+  prove every left: Fraction {
+    every right: Fraction {
+      if left.is_zero() and right.is_zero() { left == right }
+    }
+  } by {
+    fraction.equality_is_by_value(left, right)
+  }
+
+  prove every at, item in ours.tables { item == theirs.tables[at] and comes_from(item, second) }
 }
 
 fn nonzero(full: Table) -> Map<Index, Text> {

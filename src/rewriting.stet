@@ -1,25 +1,34 @@
 // Writes full tables back with the old writer, which stays the one authority on a file's layout.
 import ./contents
-import ./old_python { Contents, OldPython }
+import ./old_python { OldPython }
 import ./parser
 import ./spacetime { Spacetime, derive }
 
 pub data WriterFault { message: Text }
 
 pub fn write(spacetime: Spacetime) -> Text {
+  claim if succeeds {
+    read_back(result) is some(again) and spacetime.is_kept_in(again) and again.is_kept_in(spacetime)
+  }
+
   original = contents.of(spacetime)
   text = OldPython.write_file(original) catch e {
     fail WriterFault { message: "the old writer failed: {e.message}" }
   }
 
   // Nothing is proved about the Python code, so its work is checked before anyone gets it.
-  if read_back(text) != original {
-    fail WriterFault { message: "what the old writer wrote doesn't read back the same" }
+  if read_back(text) is some(again) {
+    written = contents.of(again)
+    if written == original {
+      proof contents.equal_contents_keep_tables(spacetime, original, again, written)
+      proof contents.equal_contents_keep_tables(again, written, spacetime, original)
+      return text
+    }
   }
 
-  text
+  fail WriterFault { message: "what the old writer wrote doesn't read back the same" }
 }
 
-fn read_back(text: Str) -> Contents? {
-  contents.of(derive(parser.parse(text))) catch _ { return none }
+fn read_back(text: Str) -> Spacetime? {
+  derive(parser.parse(text)) catch _ { return none }
 }

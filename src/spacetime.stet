@@ -29,6 +29,16 @@ spec fn are_full_tables(by_point: Map<Text, Table>, tensor: Tensor, count: Int) 
   }
 }
 
+// Each of these tables is in `other` too, with the same value at every index.
+pub spec fn Spacetime.is_kept_in(self, other: Spacetime) -> Bool {
+  every tensor, by_point in @tables {
+    every point, full in by_point {
+      other.tables.get(tensor)?.get(point) is some(kept)
+        and every index: Index { kept.value(index) == full.value(index) }
+    }
+  }
+}
+
 spec fn is_full_table(full: Table, tensor: Tensor, entries: [Entry]) -> Bool {
   full.expands(tensor.swaps(), components(entries))
     and every identity in tensor.identities { sums.add_up_to_zero(identity.terms, full) }
