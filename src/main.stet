@@ -61,6 +61,15 @@ fn expand_file(file: cli.File, options: Expand) {
 }
 
 fn compare_file(file: cli.File) {
+  // It says that the readers agree only if they made the same of the same text.
+  claim before Console.print(_) {
+    any interpret(_, our_text) returned loaded {
+      any OldPython.read_file(their_text) returned old_reading {
+        our_text == their_text and contents.of(loaded) == old_reading
+      }
+    }
+  }
+
   text = read_text(file)
   ours = contents.of(interpret(file, text))
   theirs = OldPython.read_file(text) catch e {

@@ -44,6 +44,13 @@ test "check goes through every file, and exits with the worst code" with scenari
   })
 }
 
+test "a bad command line exits with 2" with scenarios {
+  with_tool(() => {
+    result = run_command(each("check", "expand good bad", "mend good"))
+    expect result.exit_code == 2 and result.stdout == ""
+  })
+}
+
 test "a malformed file is named with its line" with scenarios {
   with_tool(() => {
     write_file("cut", field.trim_suffix("end\n"))
@@ -71,6 +78,24 @@ test "compare asks the real old reader" with scenarios {
     write_file("tight", field.replace("[] = -3", "[]=-3"))
     stderr = "tight: the old reader refuses it: ValueError: bad line: []=-3\n"
     expect run_command("compare tight") == CommandResult { exit_code: 1, stderr }
+  })
+}
+
+test "compare names a component that differs, and doesn't say that they agree" with scenarios {
+  with_tool(() => {
+    OldPython.read_file.answer_next(OldPython.read_file(field.replace("-3", "3")))
+    stderr = "good: p: R[] = -3, but the old reader has 3\n"
+    expect run_command("compare good") == CommandResult { exit_code: 1, stderr }
+  })
+}
+
+test "rewrite neither prints nor saves what a faulty writer wrote" with scenarios {
+  with_tool(() => {
+    OldPython.write_file.answer_next(field.replace("-3", "3"))
+    stderr = "good: what the old writer wrote doesn't read back the same\n"
+    expect run_command(each("rewrite good", "rewrite good -o copy"))
+      == CommandResult { exit_code: 3, stderr }
+    expect read_file("copy") is none
   })
 }
 

@@ -22,17 +22,18 @@ sys.set_int_max_str_digits(0)
 NAMES = ["t", "θ", "0", "-1", "at", "end", "tensor", "#", "=", "a=b", "\u00a0", "x\u2028y", "\ufeff", "\u202e"]
 
 
-def run(command):
-    return subprocess.run([os.environ["PROGRAM"], command, "in.curv"], stdout=subprocess.PIPE, check=True).stdout
+def run(*command):
+    return subprocess.run([os.environ["PROGRAM"], *command, "in.curv"], stdout=subprocess.PIPE, check=True).stdout
 
 
-def full_listing(spacetime):
+def full_listing(spacetime, with_zeros=True):
     names = spacetime.coordinates
     return "".join(
         f"{point}: {tensor.name}[{','.join(names[number] for number in index)}] = {table.get(index, 0)}\n"
         for tensor in spacetime.tensors
         for point, table in tensor.tables.items()
         for index in product(range(len(names)), repeat=len(tensor.letters))
+        if with_zeros or table.get(index, 0) != 0
     )
 
 
@@ -83,6 +84,7 @@ class RoundTrip(unittest.TestCase):
         written = dumps(spacetime).encode()
         Path("in.curv").write_bytes(written)
         self.assertEqual(run("expand"), full_listing(spacetime).encode())
+        self.assertEqual(run("expand", "--nonzero"), full_listing(spacetime, with_zeros=False).encode())
         self.assertEqual(run("rewrite"), written)
         self.assertIn(b"both readers agree", run("compare"))
 
