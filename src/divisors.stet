@@ -65,6 +65,7 @@ fn leading_steps(larger: Nat, smaller: Nat) -> Steps? {
   var y = small(smaller.shr(shift)) else panic("only the leading bits are left")
   var steps = Steps { a: 1, b: 0, c: 0, d: 1 }
   while y + steps.c > 0 and y + steps.d > 0 {
+    // Each step changes only the determinant's sign, whatever the quotient is.
     invariant steps.can_be_undone()
 
     // The true quotient is between these two.

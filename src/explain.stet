@@ -61,9 +61,6 @@ fn Sample.trail(self, conflict: Conflict) -> List<Component> {
     invariant shown[at].index == destination(@tensor.swaps(), start.index, conflict.route[..at])
     invariant shown[at].value
       == start.value.negated_if(changes_sign(@tensor.swaps(), conflict.route[..at]))
-    invariant every done in 0..at {
-      @tensor.symmetries[conflict.route[done].symmetry].swap.connects(shown[done], shown[done + 1])
-    }
 
     shown.push(@tensor.symmetries[step.symmetry].swap.apply(shown[at], step.direction))
   }

@@ -87,7 +87,6 @@ pub proof fn spelling_is_exact(first: Fraction, second: Fraction) {
   claim (first.spelling() == second.spelling()) == (first == second)
 
   spelling_reads_back(first)
-  spelling_reads_back(second)
   equality_is_by_value(first, second)
 }
 

@@ -34,6 +34,7 @@ pub fn total(terms: [Swap], full: Table, index: Index) -> Fraction {
 
   var sum = Fraction.zero()
   for at, term in terms {
+    // The code cancels as it goes and `exact_sum` doesn't, so they're equal only as numbers.
     invariant sum.ratio().equals(exact_sum(terms[..at], full, index))
 
     value = full.value(term.reordered(index, :forward)).negated_if(term.negates)

@@ -100,7 +100,6 @@ pub fn Swap.apply(self, component: Component, direction: Direction) -> Component
   require component.index.size == @rank()
   claim result.index == @image(component.index, direction) and @connects(component, result)
 
-  proof @is_reversible(component.index, direction)
   Component {
     index: @reordered(component.index, direction),
     value: component.value.negated_if(@negates),

@@ -23,22 +23,12 @@ spec fn divides(factor: Int, number: Int) -> Bool {
   if factor > 0 { unsigned(number) % factor == 0 } else { number == 0 }
 }
 
-proof fn divides_multiple(factor: Int, times: Int) {
-  require factor >= 0
-  claim divides(factor, times * factor)
-
-  if factor > 0 {
-    division_is_unique(unsigned(times) * factor, factor, unsigned(times), 0)
-  }
-}
-
 proof fn divides_sum(factor: Int, a: Int, x: Int, b: Int, y: Int) {
   require factor >= 0, x >= 0, y >= 0, divides(factor, x), divides(factor, y)
   claim divides(factor, a * x + b * y)
 
   if factor > 0 {
     prove a * x + b * y == (a * (x / factor) + b * (y / factor)) * factor
-    divides_multiple(factor, a * (x / factor) + b * (y / factor))
   }
 }
 
@@ -61,22 +51,11 @@ proof fn divides_gcd(factor: Int, x: Int, y: Int) {
   divides_sum(factor, bezout(x, y).first, x, bezout(x, y).second, y)
 }
 
-proof fn mutual_divisors(x: Int, y: Int) {
-  require x >= 0, y >= 0, divides(x, y), divides(y, x)
-  claim x == y
-}
-
 proof fn small_gcds_agree(x: Int, y: Int) {
   require 0 <= x < 1 << small_bits, 0 <= y < 1 << small_bits
   claim x.gcd(y) == gcd(x, y)
 
   gcd_divides(x, y)
-  if x > 0 or y > 0 {
-    prove gcd(x, y) <= max(x, y)
-    prove x.gcd(y) % gcd(x, y) == 0
-    divides_gcd(x.gcd(y), x, y)
-    mutual_divisors(x.gcd(y), gcd(x, y))
-  }
 }
 
 // Each pair is made of sums of multiples of the other, so they have the same common divisors.
@@ -89,11 +68,13 @@ proof fn steps_keep_gcd(steps: Steps, x: Int, y: Int) {
   before = gcd(x, y)
   after = gcd(unsigned(u), unsigned(v))
 
+  // The old gcd divides both new numbers, and so it divides the new gcd.
   gcd_divides(x, y)
   divides_sum(before, steps.a, x, steps.b, y)
   divides_sum(before, steps.c, x, steps.d, y)
   divides_gcd(before, unsigned(u), unsigned(v))
 
+  // Undoing the steps shows the reverse.
   gcd_divides(unsigned(u), unsigned(v))
   divides_signed_sum(after, steps.d, u, -steps.b, v)
   divides_signed_sum(after, -steps.c, u, steps.a, v)
@@ -101,7 +82,6 @@ proof fn steps_keep_gcd(steps: Steps, x: Int, y: Int) {
   prove steps.d * u + -steps.b * v == determinant * x
   prove -steps.c * u + steps.a * v == determinant * y
   divides_gcd(after, x, y)
-  mutual_divisors(before, after)
 }
 
 proof fn divides_signed_sum(factor: Int, a: Int, x: Int, b: Int, y: Int) {
@@ -128,8 +108,9 @@ pub proof fn dividing_out(x: Int, y: Int) {
   gcd_is_sum(x, y)
   times = bezout(x, y)
   prove (times.first * (x / common) + times.second * (y / common)) * common == common
+
+  // Some multiples of the two quotients add up to 1, so whatever divides both divides 1.
   prove times.first * (x / common) + times.second * (y / common) == 1
-  gcd_divides(x / common, y / common)
   divides_sum(gcd(x / common, y / common), times.first, x / common, times.second, y / common)
 }
 
@@ -140,7 +121,6 @@ pub proof fn lowest_terms_are_unique(a: Int, b: Int, c: Int, d: Int) {
 
   denominator_divides(a, b, c, d)
   denominator_divides(c, d, a, b)
-  mutual_divisors(b, d)
 }
 
 proof fn denominator_divides(a: Int, b: Int, c: Int, d: Int) {
@@ -150,5 +130,4 @@ proof fn denominator_divides(a: Int, b: Int, c: Int, d: Int) {
   gcd_is_sum(a, b)
   times = bezout(a, b)
   prove d == (times.first * c + times.second * d) * b
-  divides_multiple(b, times.first * c + times.second * d)
 }

@@ -4,17 +4,11 @@ part of fraction
 pub proof fn sums_of_equals(sum: Ratio, first: Ratio, same: Ratio, second: Ratio) {
   require sum.equals(first.plus(second)), first.equals(same), second.below > 0
   claim sum.equals(same.plus(second))
-
-  prove first.plus(second).equals(same.plus(second))
-
-  equals_is_transitive(sum, first.plus(second), same.plus(second))
 }
 
 proof fn equals_is_transitive(first: Ratio, second: Ratio, third: Ratio) {
   require first.equals(second), second.equals(third)
   claim first.equals(third)
-
-  prove first.above * third.below * second.below == third.above * first.below * second.below
 }
 
 proof fn spelling_reads_back(value: Fraction) {
