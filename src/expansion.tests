@@ -83,6 +83,42 @@ test "each entry that disagrees is reported against the first of its family" {
   panic("these entries conflict")
 }
 
+fn Listed.number(self) -> Int { @index[0] * 9 + @index[1] * 3 + @index[2] }
+
+fn reported_pairs(rules: [Rule], listed: [Listed]) -> List<(Size, Size)> {
+  _ = expand_listed(rules, listed) catch conflicts {
+    return conflicts.found.map(conflict => (conflict.first, conflict.second))
+  }
+
+  []
+}
+
+// Without signs, a 1 spreads to the whole of a family and nothing can conflict.
+fn family(rules: [Rule], entry: Listed) -> List<Int> {
+  unsigned = rules.map(rule => Rule { ..rule, negates: false })
+  model(unsigned, [Listed { ..entry, value: 1 }]) else panic("nothing conflicts")
+}
+
+test "every entry that disagrees is reported, and just once" (
+  rules: List<Rule>,
+  listed: List<Listed>,
+) {
+  some_rules = rules.first_items(each(1, 2, rules.size))
+  reported = reported_pairs(some_rules, listed)
+  for position, entry in listed {
+    members = family(some_rules, entry)
+    first =
+      listed.find_where(other => members[other.number()] == 1) else panic("it's in its family")
+    found = reported.filter(pair => pair.1 == position).map(pair => pair.0)
+    if model(some_rules, [listed[first]]) is some(values) {
+      expect found == if values[entry.number()] == entry.value { [] } else { [first] }
+    } else {
+      // The first entry equals its own negative, so it says nothing definite about the others.
+      expect found == [first] or (found == [] and position != first)
+    }
+  }
+}
+
 test "symmetry in one pair and antisymmetry in an overlapping pair leave only zero" (
   index: [Slot; 3],
 ) {
