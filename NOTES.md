@@ -12,7 +12,7 @@
 1. Every expanded table obeys all its declared symmetries and sum identities exactly.
 2. An entry that is forced to equal its own negative is zero.
 3. No value that I listed is changed or lost, and none is made up.
-4. Conflicting entries are reported with the swaps that connect them, and entries that agree are never called a conflict.
+4. Conflicting entries are reported with the swaps that connect them, and entries that agree are never called a conflict. An identity that holds is never called broken.
 5. A file from the old writer is reproduced byte for byte.
 6. I'm never told that the two readers agree when a component differs.
 

@@ -49,20 +49,37 @@ A file is UTF-8, and describes one spacetime. Its parts come in this order:
 A symmetry may be any reordering of the letters, with or without a minus sign. An identity adds and subtracts reorderings. A name can't have a space, a comma or a square bracket.
 
 ## What's proved
-For a table of any rank and dimension, with any symmetries and listed entries:
-- The expanded table obeys every declared symmetry, at every index.
+The proofs hold for any rank, dimension, symmetries and entries. They start from the headers and entries that the parser read, and stop before the words that are printed. They rely on the claims of Stet's libraries, and don't show that a run ends or can't panic.
+
+**Tables**
+- Every command works from one full table for each table that the parser read, and from no others.
+- Each table obeys every declared symmetry and sum identity exactly, at every index.
 - A component is zero if any series of swaps makes it equal its own negative.
 - Each listed entry keeps its value. Every other component follows from a listed one by declared swaps, or is zero.
-- The swaps in a conflict are declared ones, and lead from its first entry to the second's index with a different value. No table at all could satisfy those entries, so it's never a false alarm.
-- The check of a sum identity skips no index at which a term isn't zero, and reports only sums that it found not to be zero.
-- The comparison finds no differences exactly when the two readings that it's given are equal.
+
+**Contradictions**
+- A file is called contradictory only if one of its tables can't meet those rules, and then at least one contradiction is found.
+- In a conflict's explanation, each component follows from the one above it by the declared symmetry of that step. They lead from the first entry to the second's index, with a different value.
+- An identity is called broken only at an index where its terms don't add up to zero.
+
+**Fractions and letters**
+- A fraction is read as the number that its digits spell, and its own text reads back as the same number.
+- Sums and negatives are exact. Fractions are in lowest terms, and two compare as equal just when they're the same number.
+- A term such as `-bacd` becomes the swap that its letters spell, with its sign.
+- In a parsed file, no two tensors share a name, and every entry has one declared coordinate for each of its tensor's letters.
+
+**The old Python code**
+- The form in which `compare` and `rewrite` hold a file has its title, its coordinates and every point, header, table and nonzero component, and nothing else.
+- `compare` says that the readers agree only if that equals the old reader's answer for the same text. The comparison finds no differences exactly when they're equal.
 
 ## What's checked on every run
-- A table is refused unless its sum identities hold.
-- `rewrite` reads the old writer's output back, and passes it on only if it has the same headers and components.
+- A table is refused unless its sum identities hold. That check is proved, as above.
+- `rewrite` reads the old writer's output back, and passes it on only if it has the same headers and components. It's proved that no changed, lost or added table gets through that check, but not that the old writer ever passes it.
 
 ## What's only tested
-- Parsing, including turning a header's letters into a swap, and gathering a file's tables.
-- Adding fractions and an identity's terms, and keeping fractions in lowest terms, which comparing them relies on.
-- Printing tables, wording explanations, and all that's in Python or converted for it.
+- The rest of parsing: which lines are accepted, splitting an equation into terms, looking up coordinates, and that no line is dropped.
+- Wording explanations, and the line numbers in them. src/explain.tests checks each printed step of a conflict against the equation that it cites.
+- That every contradiction is reported, and not just one, and that none is repeated.
+- Printing tables, saving files and exit codes.
+- All that's in Python, including the conversions in src/old_python.py.
 - That a file from the old writer is reproduced byte for byte. test/round_trip.py tries random files, large ones, and a Kerr black hole whose components samples/kerr.py computes from the metric.
