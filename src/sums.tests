@@ -1,4 +1,3 @@
-import arrays
 import ./expansion { expand }
 import ./swap { Component }
 
@@ -64,10 +63,11 @@ test "an identity is broken just where a dense model says so" (
     index: Index = [number / 8, number / 4 % 2, number / 2 % 2, number % 2]
     var twelfths = 0, listed = List<List<Slot>>()
     for term in terms {
-      key = arrays.map([0, 1, 2, 3], at => Slot(index[term.order.name[at] - 'a']))
+      slots = term.order.name.bytes.map(letter => Slot(index[letter - 'a']))
+      key: [Slot; 4] = [slots[0], slots[1], slots[2], slots[3]]
       (above, below) = values.get(key) else continue
       twelfths += (if term.negates { -12 } else { 12 }) * above / below
-      listed.push(copy key[..])
+      listed.push(slots)
     }
 
     expect total(parsed, full, index) == Fraction.parse("{twelfths}/12")
