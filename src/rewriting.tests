@@ -1,3 +1,5 @@
+import tasks
+
 const text = """
   curvature-components 1
   spacetime A line
@@ -37,4 +39,24 @@ test "nor is one with the right components and something else wrong" {
 
   OldPython.write_file.answer_next(written)
   expect write(derive(parser.parse(text))) fails WriterFault { .. }
+}
+
+// The symmetry has cycles of 9, 4, 5, 7 and 11 letters, so it repeats only after 13,860 swaps.
+test "a file whose components are thousands of swaps apart is reproduced in little memory" {
+  written = """
+    curvature-components 1
+    spacetime A long way round
+    coordinates t x
+    point p 0 0
+
+    tensor T abcdefghijklmnopqrstuvwxyzABCDEFGHIJ
+    symmetry abcdefghijklmnopqrstuvwxyzABCDEFGHIJ = bcdefghiaklmjopqrntuvwxysABCDEFGHIJz
+    at p
+      [t,t,t,t,t,t,t,t,x,t,t,t,x,t,t,t,t,x,t,t,t,t,t,t,x,t,t,t,t,t,t,t,t,t,t,x] = 1
+
+    end
+
+    """
+  limits = tasks.Limits { memory: 128 << 20 }
+  expect tasks.isolated(limits: limits, () => write(derive(parser.parse(written)))) == written
 }
