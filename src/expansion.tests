@@ -1,3 +1,5 @@
+import sim
+
 type Slot = Size where it < 3
 type Value = Int where -2 <= it <= 2
 type Order = abc | acb | bac | bca | cab | cba
@@ -129,4 +131,39 @@ test "symmetry in one pair and antisymmetry in an overlapping pair leave only ze
 
   expect expand_listed(rules, [Listed { index, value: 0 }]).cells
     .all((_, cell) => cell.value.is_zero())
+}
+
+// Four of these fit in the 52 letters.
+type CycleLength = Size where 1 <= it <= 13
+
+const bytes_per_component = 8192
+
+// The symmetry turns each cycle by one slot, so all the components lie on one long ring of swaps.
+test "memory is in proportion to the components, however far apart they are" (
+  cycles: [CycleLength; 4],
+  negates: Bool,
+) {
+  var letters = List<u8>(), word = List<u8>(), index = List<Size>(), count = 1
+  for length in cycles {
+    start = letters.size
+    for slot in 0..length {
+      letters.push(u8(start + slot))
+      word.push(u8(start + (slot + 1) % length))
+      index.push(slot)
+    }
+
+    count = count * length / count.gcd(length)
+  }
+
+  symmetry = Swap.between(letters, word, negates) else panic("this is a reordering")
+  entry = Component { index, value: whole(1) }
+  bytes = sim.bytes_allocated(() => {
+    if negates and count % 2 == 1 {
+      expect expand([symmetry], [entry]) fails Conflicts { .. }
+    } else {
+      expect expand([symmetry], [entry]).cells.size == count
+    }
+  })
+
+  expect bytes <= bytes_per_component * count
 }
