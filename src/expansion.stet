@@ -4,7 +4,11 @@ import ./route { Route, Step, changes_sign, destination, is_declared }
 import ./swap { Component, Index, Swap }
 
 // A component's value, with the position of the listed entry and the swaps that it follows from.
-type Cell { value: Fraction, entry: Size, route: Route }
+// A route can be thousands of swaps long, so only its last link is stored.
+type Cell { value: Fraction, entry: Size, link: Link?, route: ProofOnly<Route> }
+
+// The step that leads to a cell, from the one at position `previous` in the table.
+data Link { previous: Size, step: Step }
 
 // A full table. Only the components that follow from a listed entry are stored.
 pub type Table { cells: Map<Index, Cell> }
@@ -198,7 +202,13 @@ type Search {
   conflicts: List<Conflict> = [],
 }
   claim every index, cell in @cells { is_derived(index, cell, @symmetries, @entries) }
+  claim every _, cell in @cells { is_linked(cell, @cells) }
   claim every conflict in @conflicts { conflict.is_real(@symmetries, @entries) }
+
+spec fn is_linked(cell: Cell, cells: Map<Index, Cell>) -> Bool {
+  link = cell.link else return cell.route.is_empty()
+  link.previous < cells.size and cell.route == cells.value_at(link.previous).route + [link.step]
+}
 
 spec fn Search.holds(self, index: [Size], value: Fraction) -> Bool {
   @cells.get(index) is some(cell) and cell.value == value
@@ -235,19 +245,26 @@ fn Search.add_entry(edit self, position: Size) {
 
   entry = @entries[position]
   var next: Size = @cells.size
-  @add_cell(entry.index, Cell { value: entry.value, entry: position, route: [] })
+  @add_cell(entry.index, Cell {
+    value: entry.value,
+    entry: position,
+    link: none,
+    route: proof_only([]),
+  })
+
   while next < @cells.size {
     invariant @extends(old self)
     invariant if @conflicts.is_empty() { @holds(entry.index, entry.value) }
     invariant if @conflicts.is_empty() and old @is_settled(@cells.size) { @is_settled(next) }
 
-    @add_neighbors(@cells.key_at(next), @cells.value_at(next))
+    @add_neighbors(next, @cells.key_at(next), @cells.value_at(next))
     next += 1
   }
 }
 
-// Adds every component that's one swap away from this one.
-fn Search.add_neighbors(edit self, index: Index, cell: Cell) {
+// Adds every component that's one swap away from this one, which is at position `at`.
+fn Search.add_neighbors(edit self, at: Size, index: Index, cell: Cell) {
+  proved require at < @cells.size and @cells.value_at(at).route == cell.route
   proved require is_derived(index, cell, @symmetries, @entries)
   claim @extends(old self)
   claim if @conflicts.is_empty() {
@@ -261,19 +278,25 @@ fn Search.add_neighbors(edit self, index: Index, cell: Cell) {
       every done in symmetries[..position] { @has_neighbors(index, cell.value, done) }
     }
 
-    ahead = cell.after(Step { symmetry: position, direction: :forward }, symmetry.negates)
+    ahead = cell.after(at, Step { symmetry: position, direction: :forward }, symmetry.negates)
     @add_cell(symmetry.reordered(index, :forward), ahead)
-    behind = cell.after(Step { symmetry: position, direction: :backward }, symmetry.negates)
+    behind = cell.after(at, Step { symmetry: position, direction: :backward }, symmetry.negates)
     @add_cell(symmetry.reordered(index, :backward), behind)
   }
 }
 
-fn Cell.after(self, step: Step, negates: Bool) -> Cell {
-  Cell { value: @value.negated_if(negates), entry: @entry, route: @route + [step] }
+fn Cell.after(self, at: Size, step: Step, negates: Bool) -> Cell {
+  Cell {
+    value: @value.negated_if(negates),
+    entry: @entry,
+    link: Link { previous: at, step },
+    route: proof_only(@route + [step]),
+  }
 }
 
 // Stores a cell if its index is new, and otherwise compares it with the one that's there.
 fn Search.add_cell(edit self, take index: Index, take cell: Cell) {
+  proved require is_linked(cell, @cells)
   proved require is_derived(index, cell, @symmetries, @entries)
   claim @extends(old self)
   claim if @conflicts.is_empty() { @holds(old index, old cell.value) }
@@ -291,6 +314,27 @@ fn Search.add_cell(edit self, take index: Index, take cell: Cell) {
   spec second = @entries[cell.entry]
   proof route.joining_connects(@symmetries, first.index, known.route, second.index, cell.route)
   proof negation_laws(first.value)
-  joined = route.join(known.route, cell.route)
+  joined = route.join(@route_to(known), @route_to(cell))
   @conflicts.push(Conflict { first: known.entry, second: cell.entry, route: joined })
+}
+
+// Follows the links back to the cell's entry.
+fn Search.route_to(self, cell: Cell) -> Route {
+  proved require is_linked(cell, @cells)
+  claim result == cell.route
+
+  var steps = List<Step>(), next = cell.link
+  while next is some(link) {
+    invariant if next is some(last) {
+      last.previous < @cells.size
+        and cell.route == @cells.value_at(last.previous).route + [last.step] + steps.reversed()
+    } else {
+      cell.route == steps.reversed()
+    }
+
+    steps.push(link.step)
+    next = @cells.value_at(link.previous).link
+  }
+
+  steps.reversed()
 }
