@@ -45,6 +45,19 @@ test "an entry may equal its own negative only by a series of swaps" {
     """
 }
 
+test "an entry that has to be 0 isn't hidden by an earlier one that it follows from" {
+  expect report("[t,t,x,y] = 3\n[x,y,t,t] = 3") == """
+    f:11: R at p: an entry equals its own negative, so it has to be 0
+      line 11 says R[t,t,x,y] = 3
+      so R[t,t,x,y] = -3, by abcd = -bacd on line 7
+    f:12: R at p: an entry equals its own negative, so it has to be 0
+      line 12 says R[x,y,t,t] = 3
+      so R[t,t,x,y] = 3, by abcd = cdab on line 8
+      so R[t,t,x,y] = -3, by abcd = -bacd on line 7
+      so R[x,y,t,t] = -3, by abcd = cdab on line 8
+    """
+}
+
 test "a contradiction in one tensor doesn't hide one in the next" {
   expect report("[t,x,t,x] = 0\n[t,x,t,x] = 1\ntensor S\nat q\n[] = 1\n[] = 2\nat p\n[] = 3") == """
     f:12: R at p: two entries conflict
