@@ -115,10 +115,23 @@ test "every entry that disagrees is reported, and just once" (
     if model(some_rules, [listed[first]]) is some(values) {
       expect found == if values[entry.number()] == entry.value { [] } else { [first] }
     } else {
-      // The first entry equals its own negative, so it says nothing definite about the others.
-      expect found == [first] or (found == [] and position != first)
+      // The first entry equals its own negative. The others differ from it, or else do so too.
+      expect found == [first]
+        or (found == [position] and entry.value.abs() == listed[first].value.abs())
+      if entry == listed[first] { expect found == [position] }
     }
   }
+}
+
+test "deleting the reported entries leaves no conflict" (rules: List<Rule>, listed: List<Listed>) {
+  some_rules = rules.first_items(each(1, 2, rules.size))
+  reported = reported_pairs(some_rules, listed).map(pair => pair.1)
+  var kept = List<Listed>()
+  for position, entry in listed {
+    if not reported.has(position) { kept.push(entry) }
+  }
+
+  expect model(some_rules, kept) is not none
 }
 
 test "symmetry in one pair and antisymmetry in an overlapping pair leave only zero" (
