@@ -20,7 +20,7 @@
 - If a file has any contradiction, no command prints, compares or saves any of its tables.
 - The old writer refuses tables that break their symmetries or identities, so contradictions come from later edits.
 - An entry may be repeated, or listed beside one that it follows from, if the values agree.
-- Each entry is reported at most once, against the first listed entry that swaps connect it to. If that first one equals its own negative, mending it may reveal more.
+- Each entry is reported at most once, against the first listed entry that swaps connect it to. If it agrees with that one, and that one equals its own negative, each is reported as having to be 0. Deleting the reported entries leaves no conflict.
 - A table's identities are checked only once its entries don't conflict. A broken identity is shown once for each combination of listed entries in its sum.
 - A tensor with no `at` line for a point has no table there. An `at` line with no entries is a table of zeros.
 - Upper and lower indices aren't told apart, except by what a tensor is named.

@@ -103,7 +103,7 @@ pub fn expand(symmetries: [Swap], entries: [Component]) -> Table {
     search.add_entry(position)
   }
 
-  if not search.conflicts.is_empty() { fail Conflicts { found: search.conflicts } }
+  if not search.conflicts.is_empty() { fail Conflicts { found: search.conflicts.values() } }
 
   // A swap can't lead from a missing component to a stored one, since undoing it would have stored
   // both.
@@ -199,11 +199,13 @@ type Search {
   symmetries: [Swap],
   entries: [Component],
   cells: Map<Index, Cell> = Map(),
-  conflicts: List<Conflict> = [],
+  conflicts: Map<Size, Conflict> = Map(),
 }
   claim every index, cell in @cells { is_derived(index, cell, @symmetries, @entries) }
   claim every _, cell in @cells { is_linked(cell, @cells) }
-  claim every conflict in @conflicts { conflict.is_real(@symmetries, @entries) }
+  claim every entry, conflict in @conflicts {
+    conflict.second == entry and conflict.is_real(@symmetries, @entries)
+  }
 
 spec fn is_linked(cell: Cell, cells: Map<Index, Cell>) -> Bool {
   link = cell.link else return cell.route.is_empty()
@@ -308,14 +310,24 @@ fn Search.add_cell(edit self, take index: Index, take cell: Cell) {
 
   // An entry that equals its own negative clashes with itself many times, and one is enough to
   // show.
-  if known.value == cell.value or @conflicts.last()?.second == cell.entry { return }
+  if @conflicts.has(cell.entry) { return }
 
   spec first = @entries[known.entry]
   spec second = @entries[cell.entry]
-  proof route.joining_connects(@symmetries, first.index, known.route, second.index, cell.route)
   proof negation_laws(first.value)
-  joined = route.join(@route_to(known), @route_to(cell))
-  @conflicts.push(Conflict { first: known.entry, second: cell.entry, route: joined })
+  if known.value != cell.value {
+    proof route.joining_connects(@symmetries, first.index, known.route, second.index, cell.route)
+    joined = route.join(@route_to(known), @route_to(cell))
+    @conflicts[cell.entry] = Conflict { first: known.entry, second: cell.entry, route: joined }
+  } else if @conflicts.get(known.entry) is some(earlier) and earlier.first == earlier.second {
+    // It agrees with an entry that equals its own negative, so it equals its own negative too.
+    proof route.joining_connects(@symmetries, second.index, cell.route, first.index, known.route)
+    there = route.join(@route_to(cell), @route_to(known))
+    proof route.detour_returns(@symmetries, second.index, there, earlier.route)
+    proof negation_laws(second.value)
+    circuit = route.join(route.join(there, earlier.route), there)
+    @conflicts[cell.entry] = Conflict { first: cell.entry, second: cell.entry, route: circuit }
+  }
 }
 
 // Follows the links back to the cell's entry.

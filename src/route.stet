@@ -72,6 +72,21 @@ pub proof fn joining_connects(
   }
 }
 
+// Going out to a circuit, round it and home again changes the sign just as the circuit does.
+pub proof fn detour_returns(symmetries: [Swap], home: [Size], there: [Step], circuit: [Step]) {
+  spec away = destination(symmetries, home, there)
+  spec detour = out_and_back(out_and_back(there, circuit), there)
+
+  require is_declared(symmetries, there), is_declared(symmetries, circuit)
+  require destination(symmetries, away, circuit) == away
+
+  claim is_declared(symmetries, detour) and destination(symmetries, home, detour) == home
+  claim changes_sign(symmetries, detour) == changes_sign(symmetries, circuit)
+
+  joining_connects(symmetries, home, there, away, circuit)
+  joining_connects(symmetries, home, out_and_back(there, circuit), home, there)
+}
+
 test "joining undoes the second route's steps, last first" {
   steps = [0, 1, 2].map(symmetry => Step { symmetry, direction: :forward })
   expect join(steps[..1], steps[1..]).map(step => (step.symmetry, step.direction))
