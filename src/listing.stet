@@ -43,9 +43,20 @@ pub spec fn Entry.fits(self, rank: Int, dimension: Int) -> Bool {
   @component.index.size == rank and every number in @component.index { number < dimension }
 }
 
-pub fn Tensor.swaps(self) -> List<Swap> { @symmetries.map(symmetry => symmetry.swap) }
+// The claims on tables are stated through `swaps` and `components`, so neither may drop anything.
+pub fn Tensor.swaps(self) -> List<Swap> {
+  claim result.size == @symmetries.size
+  claim every at, symmetry in @symmetries { result[at] == symmetry.swap }
 
-pub fn components(entries: [Entry]) -> List<Component> { entries.map(entry => entry.component) }
+  @symmetries.map(symmetry => symmetry.swap)
+}
+
+pub fn components(entries: [Entry]) -> List<Component> {
+  claim result.size == entries.size
+  claim every at, entry in entries { result[at] == entry.component }
+
+  entries.map(entry => entry.component)
+}
 
 // Names a component, as in "Riemann[t,r,t,r]".
 pub fn label(tensor: Str, index: [Size], coordinates: [Text]) -> Text {
