@@ -44,6 +44,13 @@ fn read_text(file: cli.File) -> Text {
 fn load(file: cli.File) -> Spacetime { interpret(file, read_text(file)) }
 
 fn interpret(file: cli.File, text: Str) -> Spacetime {
+  // The tables are derived from all that the parser read in this text.
+  claim if succeeds {
+    any parser.parse(source) returned parsed {
+      source == text and identical(result.listing, parsed)
+    }
+  }
+
   listing = parser.parse(text) catch e {
     fail Failure.unreadable("{file.text()}:{e.line}: {e.message}")
   }
@@ -84,6 +91,19 @@ fn compare_file(file: cli.File) {
 }
 
 fn rewrite_file(file: cli.File, out: Path?) {
+  // Only the text that passed the read-back is saved, and never over the input.
+  claim before save(_, saved) {
+    any load returned original {
+      any rewriting.write(given) returned checked {
+        identical(given, original) and saved == checked
+      }
+    }
+  }
+
+  claim before save(target, _) {
+    if target is some(path) { io.is_same_file(file.path(), path) returned false }
+  }
+
   loaded = load(file)
   text = rewriting.write(loaded) catch e { fail Failure.unwritten("{file.text()}: {e.message}") }
 
@@ -93,11 +113,13 @@ fn rewrite_file(file: cli.File, out: Path?) {
       fail Failure.unwritten("{file.text()}: --out can't be the file that's being read")
     }
 
-    io.save_or_print(out, add => add(text))
+    save(out, text)
   } catch io.Error(e) {
     fail Failure.unwritten("{e.unquoted()}")
   }
 }
+
+fn save(out: Path?, text: Str) { io.save_or_print(out, add => add(text)) }
 
 // Runs a command on one file, reports any failure on standard error, and returns the exit code.
 fn run(file: cli.File, command: fn() fails Failure) -> u8 {

@@ -30,5 +30,7 @@ pub fn write(spacetime: Spacetime) -> Text {
 }
 
 fn read_back(text: Str) -> Spacetime? {
+  claim if result is some(again) { identical(again.listing, parser.parse(text)) }
+
   derive(parser.parse(text)) catch _ { return none }
 }
