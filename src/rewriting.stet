@@ -21,6 +21,8 @@ pub fn write(spacetime: Spacetime) -> Text {
     written = contents.of(again)
     if written == original {
       proof contents.equal_contents_keep_tables(spacetime, original, again, written)
+
+      // The same the other way round shows that no table was added.
       proof contents.equal_contents_keep_tables(again, written, spacetime, original)
       return text
     }

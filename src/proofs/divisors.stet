@@ -107,6 +107,8 @@ pub proof fn dividing_out(x: Int, y: Int) {
   gcd_divides(x, y)
   gcd_is_sum(x, y)
   times = bezout(x, y)
+
+  // This is Bezout's sum, with the common factor taken out of both terms.
   prove (times.first * (x / common) + times.second * (y / common)) * common == common
 
   // Some multiples of the two quotients add up to 1, so whatever divides both divides 1.
