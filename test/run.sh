@@ -35,5 +35,13 @@ expect_text err 'so F[t,t] = -1, by ab = -ba on line 6'
 expect_exit 2 "$PROGRAM" check missing
 expect_text err 'no such file or folder'
 
+# Output that's lost never passes for success.
+sed 's/] = 1/] = 0/' bad.curv > good.curv
+to_full_disk() { "$@" > /dev/full; }
+for command in check expand compare; do
+  expect_exit 101 to_full_disk "$PROGRAM" "$command" good.curv
+done
+expect_exit 3 to_full_disk "$PROGRAM" rewrite good.curv
+
 expect_exit 0 "$PROGRAM" --help
 expect_text out usage
