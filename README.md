@@ -20,7 +20,7 @@ Building needs Python 3.11 or later and a C compiler. Keep the folder main.forei
       so R[r,t,t,r] = 1/13, by abcd = -bacd on line 23
       but line 29 says R[r,t,t,r] = -1/13
 
-Problems go to standard error. The exit code is 1 for a contradiction or a difference between the readers, 2 for a bad command line or an unreadable or malformed file, and 3 if `rewrite` couldn't write.
+Problems go to standard error. The exit code is 1 for a contradiction or a difference between the readers, 2 for a bad command line or an unreadable or malformed file, and 3 if `rewrite` couldn't write. It's 101 if another command's output was lost, as on a full disk, or if Python crashed, and 141 after a closed pipe.
 
 ## The format
 A file is UTF-8, and describes one spacetime. Its parts come in this order:
@@ -49,7 +49,7 @@ A file is UTF-8, and describes one spacetime. Its parts come in this order:
 A symmetry may be any reordering of the letters, with or without a minus sign. An identity adds and subtracts reorderings. A name can't have a space, a comma or a square bracket.
 
 ## What's proved
-The proofs hold for any rank, dimension, symmetries and entries. They start from the headers and entries that the parser read, and stop before the words that are printed. They rely on the claims of Stet's libraries, and don't show that a run ends or can't panic.
+The proofs hold for any rank, dimension, symmetries and entries. They start from the headers and entries that the parser read, and stop before the words that are printed. They rely on the claims of Stet's libraries, and don't show that a run ends, fits in memory or can't panic.
 
 **Tables**
 - Every command works from one full table for each table that the parser read, and from no others.
@@ -71,6 +71,7 @@ The proofs hold for any rank, dimension, symmetries and entries. They start from
 **The old Python code**
 - The form in which `compare` and `rewrite` hold a file has its title, its coordinates and every point, header, table and nonzero component, and nothing else.
 - `compare` says that the readers agree only if that equals the old reader's answer for the same text. The comparison finds no differences exactly when they're equal.
+- The text that `rewrite` hands over to be saved is the one that passed its read-back, and it has first checked that `--out` isn't its input.
 
 ## What's checked on every run
 - A table is refused unless its sum identities hold. That check is proved, as above.
@@ -79,7 +80,8 @@ The proofs hold for any rank, dimension, symmetries and entries. They start from
 ## What's only tested
 - The rest of parsing: which lines are accepted, splitting an equation into terms, looking up coordinates, and that no line is dropped.
 - Wording explanations, and the line numbers in them. src/explain.tests checks each printed step of a conflict against the equation that it cites.
-- That every contradiction is reported, and not just one, and that none is repeated.
+- That all the conflicts are reported, so that deleting the reported entries leaves none, and that no entry is reported twice. Likewise every broken sum, in a table that has no conflicts.
+- That memory is in proportion to the number of components, however many swaps apart they are.
 - Printing tables, saving files and exit codes.
 - All that's in Python, including the conversions in src/old_python.py.
 - That a file from the old writer is reproduced byte for byte. test/round_trip.py tries random files, large ones, and a Kerr black hole whose components samples/kerr.py computes from the metric.
