@@ -19,6 +19,10 @@ pub spec fn Ratio.plus(self, other: Ratio) -> Ratio {
   Ratio { above: @above * other.below + other.above * @below, below: @below * other.below }
 }
 
+pub spec fn Ratio.times(self, other: Ratio) -> Ratio {
+  Ratio { above: @above * other.above, below: @below * other.below }
+}
+
 pub spec fn Ratio.negated_if(self, negates: Bool) -> Ratio {
   Ratio { above: if negates { -@above } else { @above }, below: @below }
 }
@@ -96,6 +100,12 @@ pub fn Fraction.zero() -> Fraction {
   Fraction { numerator: Integer.from_int(0), denominator: Nat.from_u64(1) }
 }
 
+pub fn Fraction.one() -> Fraction {
+  claim result.ratio() == Ratio { above: 1, below: 1 }
+
+  Fraction { numerator: Integer.from_int(1), denominator: Nat.from_u64(1) }
+}
+
 // Reads text such as "3" or "-2/27", which needn't be in lowest terms.
 pub fn Fraction.parse(text: Str) -> Fraction? {
   claim (result is not none) == is_fraction(text)
@@ -161,6 +171,20 @@ pub fn Fraction.plus(take self, other: Fraction) -> Fraction {
   sum = lowest_terms(numerator, denominator)
   proof equals_is_transitive(sum.ratio(), scaled, exact)
   sum
+}
+
+pub fn Fraction.times(self, other: Fraction) -> Fraction {
+  claim result.ratio().equals(@ratio().times(other.ratio()))
+
+  lowest_terms(@numerator.mul(other.numerator), @denominator.mul(other.denominator))
+}
+
+pub fn Fraction.reciprocal(self) -> Fraction {
+  require not @is_zero()
+  claim result.ratio().times(@ratio()).equals(Ratio { above: 1, below: 1 })
+
+  numerator = Integer.from_sign_and_magnitude(@numerator.negative, @denominator)
+  lowest_terms(numerator, @numerator.magnitude)
 }
 
 fn lowest_terms(take numerator: Integer, take denominator: Nat) -> Fraction {

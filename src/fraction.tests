@@ -31,3 +31,9 @@ test "sums match small integers' arithmetic" (a: i16, b: Denominator, c: i16, d:
   expect "{first.plus(parsed("{c}/{d}"))}" == expected
   expect first.plus(first.negated()) == Fraction.zero()
 }
+
+test "products match small integers' arithmetic" (a: i16, b: Denominator, c: i16, d: Denominator) {
+  first = parsed("{a}/{b}")
+  expect first.times(parsed("{c}/{d}")) == parsed("{Int(a) * Int(c)}/{Int(b) * Int(d)}")
+  if a != 0 { expect first.times(first.reciprocal()) == Fraction.one() }
+}
