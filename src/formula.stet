@@ -1,0 +1,118 @@
+// Reads a sum, such as "R[^c,a,c,b] - 1/2 S[] g[a,b]", or an equation between two sums.
+import ./fraction { Fraction }
+
+const alphabet = "abcdefghijklmnopqrstuvwxyzABCDEFGHIJKLMNOPQRSTUVWXYZ"
+pub const letter_count = 52
+
+// A position in `alphabet`, so letters sort in the order of a result's slots.
+pub type Letter = Int where 0 <= it < letter_count
+
+pub type Height = lower | upper
+
+pub data Slot { letter: Letter, height: Height }
+pub data Factor { tensor: Text, slots: List<Slot> }
+
+// The coefficient includes the term's sign.
+pub data Term { coefficient: Fraction, factors: List<Factor>, summed: List<Letter> }
+
+pub data Sum { free: List<Slot>, terms: List<Term> }
+pub data Equation { left: Sum, right: Sum }
+
+// Says what's wrong with a sum, an equation or an option.
+pub data Refusal { message: Text }
+
+pub Slot is Shown {
+  fn text(self) -> Text {
+    "{if @height is :upper { "^" } else { "" }}{Char(alphabet[@letter])}"
+  }
+}
+
+pub fn letters(slots: [Slot]) -> List<Letter> { slots.map(slot => slot.letter) }
+
+pub fn Sum.factors(self) -> List<Factor> { @terms.flat_map(term => term.factors) }
+
+pub fn Sum.parse(text: Str) -> Sum { parse_sum(text.words().list()) }
+
+pub fn Equation.parse(text: Str) -> Equation {
+  words = text.words().list()
+  [before, after] = words.split_where(word => word == "=")
+    else fail Refusal { message: "an equation has one `=`, with a space on each side" }
+
+  left = parse_sum(before)
+  right = if after is ["0"] { Sum { free: left.free, terms: [] } } else { parse_sum(after) }
+  if right.free != left.free { fail mismatch("sides", left.free, right.free) }
+  Equation { left, right }
+}
+
+pub fn Factor.parse(word: Str) -> Factor {
+  (tensor, rest) = word.cut('[')
+  inside = rest?.strip_suffix("]") else fail bad_factor(word)
+  if tensor.is_empty() { fail bad_factor(word) }
+  if inside.is_empty() { return Factor { tensor, slots: [] } }
+
+  Factor {
+    tensor,
+    slots: inside.split(',').map(text => parse_slot(text) else fail bad_factor(word)),
+  }
+}
+
+fn parse_slot(text: Str) -> Slot? {
+  [character] = text.trim_prefix("^").bytes else return none
+  letter = try Letter.of(try alphabet.bytes.find(character))
+  Slot { letter, height: if text.starts_with("^") { :upper } else { :lower } }
+}
+
+fn parse_sum(words: [Str]) -> Sum {
+  var negates = words.first() == "-"
+  var rest = if negates { words[1..] } else { words }
+  var sum = Sum { free: [], terms: [] }
+  loop {
+    end = rest.find_where(word => word is "+" | "-") else rest.size
+    (term, free) = parse_term(rest[..end], negates)
+    if sum.terms.is_empty() { sum.free = free }
+    if free != sum.free { fail mismatch("terms", sum.free, free) }
+    sum.terms.push(term)
+    if end == rest.size { return sum }
+
+    negates = rest[end] == "-"
+    rest = rest[end + 1..]
+  }
+}
+
+// Returns the term and its free slots.
+fn parse_term(words: [Str], negates: Bool) -> (Term, List<Slot>) {
+  first = words.first() else fail Refusal { message: "a term is missing" }
+  number = Fraction.parse(first)
+  factors = (if number is none { words } else { words[1..] }).map(word => Factor.parse(word))
+  (free, summed) = sort_letters(factors.flat_map(factor => factor.slots))
+  (Term { coefficient: (number else Fraction.one()).negated_if(negates), factors, summed }, free)
+}
+
+// Returns a term's free slots and its summed letters, each in the alphabet's order.
+fn sort_letters(slots: [Slot]) -> (List<Slot>, List<Letter>) {
+  var free = List<Slot>(), summed = List<Letter>()
+  for letter in 0..letter_count {
+    (below, above) = (Slot { letter, height: :lower }, Slot { letter, height: :upper })
+    match (slots.count(slot => slot == below), slots.count(slot => slot == above)) {
+      (0, 0) => {}
+      (1, 0) => free.push(below)
+      (0, 1) => free.push(above)
+      (1, 1) => summed.push(letter)
+      else => fail Refusal {
+        message: "in a term, the letter {below} has to appear once, or once upper and once lower",
+      }
+    }
+  }
+
+  (free, summed)
+}
+
+fn bad_factor(word: Str) -> Refusal {
+  Refusal { message: "expected a factor, such as `R[^a,b]` or `S[]`, but found `{word}`" }
+}
+
+fn mismatch(parts: Str, first: [Slot], second: [Slot]) -> Refusal {
+  Refusal { message: "the {parts} have different free letters: {shown(first)} and {shown(second)}" }
+}
+
+fn shown(slots: [Slot]) -> Text { "[{slots.map(slot => "{slot}").join(",")}]" }
