@@ -1,0 +1,47 @@
+import ./small_tables { Axis, Small, over, table_of }
+
+fn letters_in(word: Str) -> List<Letter> { word.bytes.map(letter => Letter(letter - 'a')) }
+
+// The model loops over all six letters at once, with every component in sixths.
+test "a product matches one loop over every letter" (x: Small<2>, y: Small<2>, z: Small<2>) {
+  (words, summed, free) = each(
+    ("ab bc ca", "abc", ""),
+    ("ab cd bc", "bc", "da"),
+    ("ab cc ba", "abc", ""),
+    ("aa bc db", "ab", "cd"),
+    ("fa bd ec", "", "abcdef"),
+  )
+
+  values = [x, y, z]
+  operands = List.filled_by(3, at => Operand {
+    letters: letters_in(words.words().list()[at]),
+    table: Frozen.of(table_of(values[at])),
+  })
+
+  var totals = Map<Index, Int>()
+  for number in 0..3.pow(summed.size + free.size) {
+    axes = List.filled_by(6, letter => Axis(number / 3.pow(letter) % 3))
+    var product = 1
+    for at, operand in operands {
+      product *= values[at].get([axes[operand.letters[0]], axes[operand.letters[1]]]) else 0
+    }
+
+    totals.get_or_insert(letters_in(free).map(letter => Size(axes[letter])), 0) += product
+  }
+
+  var expected = Sparse.zeros()
+  for index, total in totals { expected.set(index, over(total, 6 * 6 * 6)) }
+  expect contract(operands, letters_in(summed), letters_in(free), 3) == expected
+}
+
+test "a product of nothing is 1" { expect contract([], [], [], 3).value([]) == Fraction.one() }
+
+test "the zeros in a table of rank 52 aren't visited" {
+  letters = List.filled_by(52, letter => Letter(letter))
+  var table = Sparse.zeros()
+  table.set(letters.map(letter => Size(letter % 4)), over(2, 3))
+
+  operand = Operand { letters, table: Frozen.of(table) }
+  expect contract([operand], [], letters, 4) == table
+  expect contract([operand, operand], letters, [], 4).value([]) == over(4, 9)
+}
