@@ -21,6 +21,8 @@ pub data Equation { left: Sum, right: Sum }
 // Says what's wrong with a sum, an equation or an option.
 pub data Refusal { message: Text }
 
+pub fn Refusal.about(self, subject: Str) -> Refusal { Refusal { message: "{subject}: {@message}" } }
+
 pub Slot is Shown {
   fn text(self) -> Text {
     "{if @height is :upper { "^" } else { "" }}{Char(alphabet[@letter])}"
