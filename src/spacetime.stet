@@ -29,6 +29,10 @@ spec fn are_full_tables(by_point: Map<Text, Table>, tensor: Tensor, count: Int) 
   }
 }
 
+pub fn Spacetime.table(self, tensor: Str, point: Str) -> read Table? {
+  @tables.get(tensor)?.get(point)
+}
+
 // Each of these tables is in `other` too, with the same value at every index.
 pub spec fn Spacetime.is_kept_in(self, other: Spacetime) -> Bool {
   every tensor, by_point in @tables {

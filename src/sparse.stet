@@ -20,6 +20,11 @@ pub fn Sparse.set(edit self, take index: Index, take value: Fraction) {
   if value.is_zero() { _ = @nonzero.swap_remove(index) } else { @nonzero.put(index, value) }
 }
 
+// Adds a multiple of another table.
+pub fn Sparse.add(edit self, multiple: Fraction, other: Sparse) {
+  for index, value in other.nonzero { @set(index, @value(index).plus(multiple.times(value))) }
+}
+
 // Returns the indexes at which the two tables differ, each once.
 pub fn Sparse.differences(self, other: Sparse) -> List<Index> {
   @nonzero.keys().filter(index => @value(index) != other.value(index))

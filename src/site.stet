@@ -1,0 +1,78 @@
+// Finds the points at which a sum can be worked, and works it at one of them.
+import ./conventions { Conventions }
+import ./formula { Factor, Sum, letters }
+import ./metric { Flaw, Metric }
+import ./product { Operand }
+import ./spacetime { Spacetime }
+import ./sparse { Sparse }
+
+// A point, with the tables that some factors need. There's a metric only if they need one.
+pub type Site {
+  pub readonly point: Str,
+  spacetime: read Spacetime,
+  conventions: read Conventions,
+  metric: Metric?,
+}
+
+// Each of a file's points is in one of these, in the order of the `point` lines.
+pub data Survey {
+  sites: List<Site> = [],
+  skipped: Map<Text, Text> = Map(),  // Each value is a tensor that has no table at that point.
+  flawed: Map<Text, Flaw> = Map(),
+}
+
+pub fn survey(spacetime: Spacetime, conventions: Conventions, factors: [Factor]) -> Survey {
+  from spacetime, conventions
+
+  needed = conventions.needed_tensors(factors)
+  var found = Survey {}
+  for point, _ in spacetime.listing.points {
+    if needed.first_where(tensor => spacetime.table(tensor, point) is none) is some(missing) {
+      found.skipped[point] = missing
+      continue
+    }
+
+    var site = Site { point, spacetime, conventions, metric: none }
+    if conventions.needs_metric(factors) {
+      site.metric = Metric(site.stored(conventions.metric()), site.dimension()) catch flaw {
+        found.flawed[point] = flaw
+        continue
+      }
+    }
+
+    found.sites.push(site)
+  }
+
+  found
+}
+
+// Returns the sum's components, with a slot for each of its free letters.
+pub fn Site.evaluate(self, sum: Sum) -> Sparse {
+  var total = Sparse.zeros()
+  for term in sum.terms {
+    operands = term.factors.map(factor => @operand(factor))
+    table = product.contract(operands, term.summed, letters(sum.free), @dimension())
+    total.add(term.coefficient, table)
+  }
+
+  total
+}
+
+// Returns a factor's table, with its indices at the heights that were written.
+fn Site.operand(self, factor: Factor) -> Operand {
+  var table = @stored(factor.tensor)
+  for at, slot in factor.slots {
+    if slot.height == @conventions.stored_height(factor.tensor, at) { continue }
+
+    metric = @metric else panic("the survey was for this factor")
+    table = metric.moved(table, at, slot.height)
+  }
+
+  Operand { letters: letters(factor.slots), table: Frozen.of(table) }
+}
+
+fn Site.stored(self, tensor: Str) -> Sparse {
+  Sparse.of(@spacetime.table(tensor, @point) else panic("the survey found this table"))
+}
+
+fn Site.dimension(self) -> Size { @spacetime.listing.coordinates.size }
