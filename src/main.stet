@@ -3,22 +3,33 @@ import cli
 import io
 import system
 import ./contents
+import ./conventions { Conventions }
 import ./explain { Contradiction }
+import ./formula { Factor, Refusal, Sum }
 import ./old_python { OldPython }
 import ./parser
 import ./printing
 import ./rewriting
+import ./site { Survey }
 import ./spacetime { Spacetime, derive }
 
 // Reads curvature component files, and restores what their symmetries leave out.
 type Command =
-  | check(files: Files)               // explain any entries that contradict one another
-  | expand(file: cli.File, Expand)    // print the full tables
+  | check(files: Files)             // explain any entries that contradict one another
+  | expand(file: cli.File, Expand)  // print the full tables
+  // print a sum, such as 'R[^c,a,c,b] - 1/2 S[] g[a,b]'
+  | contract(file: cli.File, sum: cli.AnyText, Contract)
   | compare(files: Files)             // compare every component with the old Python reader's
   | rewrite(file: cli.File, Rewrite)  // write the full tables back with the old Python writer
 
 data Expand {
   nonzero: Bool,  // leave out the components that are zero
+}
+
+data Contract {
+  metric: Text?,       // the tensor that raises and lowers indices, if it isn't g
+  stored: List<Text>,  // a tensor whose tables have upper indices, as in 'R[^a,b,c,d]'
+  nonzero: Bool,       // leave out the components that are zero
 }
 
 data Rewrite {
@@ -29,11 +40,14 @@ type Files = List<cli.File> where it.size > 0
 
 Command is cli.Cli
 Expand is cli.Cli
+Contract is cli.Cli { metric as "--metric NAME", stored as "--stored FACTOR" }
 Rewrite is cli.Cli { out as "-o --out FILE" }
 
 type Failure =
   | contradictory(List<Contradiction>)
   | different(List<Text>)
+  | failed_points(List<Text>)
+  | refused(Text)
   | unreadable(Text)
   | unwritten(Text)
 
@@ -65,6 +79,66 @@ fn check_file(file: cli.File) {
 
 fn expand_file(file: cli.File, options: Expand) {
   printing.each_line(load(file), options.nonzero, line => Console.print(line))
+}
+
+fn contract(file: cli.File, text: Str, options: Contract) -> u8 {
+  sum = Sum.parse(text) catch e { return refuse(e) }
+  conventions = Conventions(options.metric, options.stored) catch e { return refuse(e) }
+  run(file, () => contract_file(file, sum, conventions, options.nonzero))
+}
+
+fn refuse(refusal: Refusal) -> u8 {
+  cli.report(cli.invalid("curvature", system.unquoted_line(refusal.message)))
+}
+
+fn contract_file(file: cli.File, sum: Sum, conventions: Conventions, only_nonzero: Bool) {
+  spacetime = load_with(file, conventions)
+  found = survey(file.text(), spacetime, conventions, sum.factors())
+  if not found.flawed.is_empty() {
+    fail Failure.failed_points(found.flaws(conventions.metric()))
+  }
+
+  coordinates = spacetime.listing.coordinates
+  for place in found.sites {
+    table = place.evaluate(sum)
+    printing.each_component(place.point, table, sum.free.size, coordinates, only_nonzero, line => {
+      Console.print(line)
+    })
+  }
+}
+
+fn load_with(file: cli.File, conventions: Conventions) -> Spacetime {
+  spacetime = load(file)
+  conventions.check_options(spacetime.listing) catch e {
+    fail Failure.refused("{file.text()}: {e.message}")
+  }
+
+  spacetime
+}
+
+// Finds the points to work at, and names the others on standard error, after `subject`.
+fn survey(
+  subject: Str,
+  spacetime: Spacetime,
+  conventions: Conventions,
+  factors: [Factor],
+) -> Survey {
+  from spacetime, conventions
+
+  conventions.check_factors(factors, spacetime.listing) catch e {
+    fail Failure.refused("{subject}: {e.message}")
+  }
+
+  found = site.survey(spacetime, conventions, factors)
+  for point, tensor in found.skipped {
+    io.print_error("{subject}: skipped {point}, where {tensor} has no table")
+  }
+
+  if found.sites.is_empty() and found.flawed.is_empty() {
+    fail Failure.refused("{subject}: there's no point to work at")
+  }
+
+  found
 }
 
 fn compare_file(file: cli.File) {
@@ -129,11 +203,11 @@ fn run(file: cli.File, command: fn() fails Failure) -> u8 {
         for contradiction in found { io.print_error(contradiction.report(file.text())) }
         1
       }
-      :different(differences) => {
-        for difference in differences { io.print_error("{file.text()}: {difference}") }
+      :different(problems) | :failed_points(problems) => {
+        for problem in problems { io.print_error("{file.text()}: {problem}") }
         1
       }
-      :unreadable(message) => io.report(2, system.unquoted_line(message))
+      :refused(message) | :unreadable(message) => io.report(2, system.unquoted_line(message))
       :unwritten(message) => io.report(3, system.unquoted_line(message))
     }
   }
@@ -153,6 +227,7 @@ fn main() -> u8 {
   match command {
     :check(files) => run_each(files, check_file)
     :expand(file, options) => run(file, () => expand_file(file, options))
+    :contract(file, sum, options) => contract(file, sum.text(), options)
     :compare(files) => run_each(files, compare_file)
     :rewrite(file, options) => run(file, () => rewrite_file(file, options.out?.path()))
   }

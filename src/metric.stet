@@ -61,9 +61,10 @@ fn candidates(table: Sparse, slot: Size, matrix: Sparse, dimension: Size) -> Set
   found
 }
 
-fn replaced(take index: Index, slot: Size, coordinate: Size) -> Index {
-  index[slot] = coordinate
-  index
+fn replaced(index: [Size], slot: Size, coordinate: Size) -> Index {
+  var changed = copy index
+  changed[slot] = coordinate
+  changed
 }
 
 // Uses Gauss-Jordan elimination on the matrix, with the identity written to its right.
@@ -93,7 +94,7 @@ fn clear_column(edit rows: [List<Fraction>], column: Size) {
   for edit row in rows {
     multiple = row[column].negated()
     if multiple.is_zero() { continue }
-    for at, value in pivot { row[at] = row[at].plus(value.times(multiple)) }
+    for at, value in pivot { row[at] = value.times(multiple).plus(row[at]) }
   }
 
   rows[column] = pivot

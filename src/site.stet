@@ -46,6 +46,10 @@ pub fn survey(spacetime: Spacetime, conventions: Conventions, factors: [Factor])
   found
 }
 
+pub fn Survey.flaws(self, metric_name: Str) -> List<Text> {
+  @flawed.map((point, flaw) => "the metric {metric_name} {flaw.description} at {point}")
+}
+
 // Returns the sum's components, with a slot for each of its free letters.
 pub fn Site.evaluate(self, sum: Sum) -> Sparse {
   var total = Sparse.zeros()
