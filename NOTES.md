@@ -37,4 +37,5 @@
 - A metric that only lowers indices still has to have an inverse. One that's only a factor with lower indices is a tensor like any other.
 - A metric is symmetric if its values are, whatever its header declares.
 - A malformed sum, equation or option is refused before any file is read.
+- `check` writes a large count with commas, as in `holds at 1,000 of 1,000 points`.
 - If an equation is refused for one file, as for an unknown tensor, the other equations and files are still checked. The exit code is the highest that any of them gave.

@@ -33,6 +33,8 @@ pub fn letters(slots: [Slot]) -> List<Letter> { slots.map(slot => slot.letter) }
 
 pub fn Sum.factors(self) -> List<Factor> { @terms.flat_map(term => term.factors) }
 
+pub fn Equation.factors(self) -> List<Factor> { @left.factors() + @right.factors() }
+
 pub fn Sum.parse(text: Str) -> Sum { parse_sum(text.words().list()) }
 
 pub fn Equation.parse(text: Str) -> Equation {

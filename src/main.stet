@@ -5,7 +5,7 @@ import system
 import ./contents
 import ./conventions { Conventions }
 import ./explain { Contradiction }
-import ./formula { Factor, Refusal, Sum }
+import ./formula { Equation, Factor, Refusal, Sum }
 import ./old_python { OldPython }
 import ./parser
 import ./printing
@@ -15,12 +15,17 @@ import ./spacetime { Spacetime, derive }
 
 // Reads curvature component files, and restores what their symmetries leave out.
 type Command =
-  | check(files: Files)             // explain any entries that contradict one another
+  | check(files: Files, Check)  // explain any contradictions, and check equations
   | expand(file: cli.File, Expand)  // print the full tables
-  // print a sum, such as 'R[^c,a,c,b] - 1/2 S[] g[a,b]'
-  | contract(file: cli.File, sum: cli.AnyText, Contract)
-  | compare(files: Files)             // compare every component with the old Python reader's
+  | contract(file: cli.File, sum: cli.AnyText, Contract)  // print a sum, such as 'R[^c,a,c,b]'
+  | compare(files: Files)  // compare every component with the old Python reader's
   | rewrite(file: cli.File, Rewrite)  // write the full tables back with the old Python writer
+
+data Check {
+  equations: List<cli.AnyText>,  // one that has to hold, such as 'R[^c,a,c,b] = 1/2 S[] g[a,b]'
+  metric: Text?,                 // the tensor that raises and lowers indices, if it isn't g
+  stored: List<Text>,            // a tensor whose tables have upper indices, as in 'R[^a,b,c,d]'
+}
 
 data Expand {
   nonzero: Bool,  // leave out the components that are zero
@@ -39,6 +44,11 @@ data Rewrite {
 type Files = List<cli.File> where it.size > 0
 
 Command is cli.Cli
+
+Check is cli.Cli {
+  equations as "--equation EQUATION", metric as "--metric NAME", stored as "--stored FACTOR"
+}
+
 Expand is cli.Cli
 Contract is cli.Cli { metric as "--metric NAME", stored as "--stored FACTOR" }
 Rewrite is cli.Cli { out as "-o --out FILE" }
@@ -46,8 +56,9 @@ Rewrite is cli.Cli { out as "-o --out FILE" }
 type Failure =
   | contradictory(List<Contradiction>)
   | different(List<Text>)
-  | failed_points(List<Text>)
+  | failed_points(subject: Text, problems: List<Text>)
   | refused(Text)
+  | reported(exit_code: u8)
   | unreadable(Text)
   | unwritten(Text)
 
@@ -72,9 +83,52 @@ fn interpret(file: cli.File, text: Str) -> Spacetime {
   derive(listing) catch e { fail Failure.contradictory(e.found) }
 }
 
-fn check_file(file: cli.File) {
-  count = load(file).listing.tensors.sum(tensor => tensor.entries.size)
+fn check(files: Files, options: Check) -> u8 {
+  var equations = List<Equation>()
+  for at, text in options.equations {
+    equation = Equation.parse(text.text()) catch e { return refuse(e.about("equation {at + 1}")) }
+    equations.push(equation)
+  }
+
+  conventions = Conventions(options.metric, options.stored) catch e { return refuse(e) }
+  run_each(files, file => check_file(file, equations, conventions))
+}
+
+fn check_file(file: cli.File, equations: [Equation], conventions: Conventions) {
+  spacetime = load_with(file, conventions)
+  var verdicts = List<Text>(), worst: u8 = 0
+  for at, equation in equations {
+    subject = "{file.text()}: equation {at + 1}"
+    code = run(file, () => verdicts.push(check_equation(subject, spacetime, conventions, equation)))
+    worst = max(worst, code)
+  }
+
+  if worst > 0 { fail Failure.reported(worst) }
+
+  count = spacetime.listing.tensors.sum(tensor => tensor.entries.size)
   Console.print("{file.text()}: no contradictions in {count.with_noun("table", "tables")}")
+  for verdict in verdicts { Console.print(verdict) }
+}
+
+// Returns the line that says that the equation holds.
+fn check_equation(
+  subject: Str,
+  spacetime: Spacetime,
+  conventions: Conventions,
+  equation: Equation,
+) -> Text {
+  found = survey(subject, spacetime, conventions, equation.factors())
+  var problems = found.flaws(conventions.metric())
+  for place in found.sites {
+    if place.mismatch(equation) is some(mismatch) {
+      problems.push("fails at {place.point}: {mismatch.report(spacetime.listing.coordinates)}")
+    }
+  }
+
+  if not problems.is_empty() { fail Failure.failed_points(subject, problems) }
+
+  points = spacetime.listing.points.size.with_noun("point", "points")
+  "{subject} holds at {found.sites.size.with_commas()} of {points}"
 }
 
 fn expand_file(file: cli.File, options: Expand) {
@@ -95,7 +149,7 @@ fn contract_file(file: cli.File, sum: Sum, conventions: Conventions, only_nonzer
   spacetime = load_with(file, conventions)
   found = survey(file.text(), spacetime, conventions, sum.factors())
   if not found.flawed.is_empty() {
-    fail Failure.failed_points(found.flaws(conventions.metric()))
+    fail Failure.failed_points(file.text(), found.flaws(conventions.metric()))
   }
 
   coordinates = spacetime.listing.coordinates
@@ -203,11 +257,16 @@ fn run(file: cli.File, command: fn() fails Failure) -> u8 {
         for contradiction in found { io.print_error(contradiction.report(file.text())) }
         1
       }
-      :different(problems) | :failed_points(problems) => {
-        for problem in problems { io.print_error("{file.text()}: {problem}") }
+      :different(differences) => {
+        for difference in differences { io.print_error("{file.text()}: {difference}") }
+        1
+      }
+      :failed_points(subject, problems) => {
+        for problem in problems { io.print_error("{subject}: {problem}") }
         1
       }
       :refused(message) | :unreadable(message) => io.report(2, system.unquoted_line(message))
+      :reported(exit_code) => exit_code
       :unwritten(message) => io.report(3, system.unquoted_line(message))
     }
   }
@@ -225,7 +284,7 @@ fn run_each(files: Files, command: fn(cli.File) fails Failure) -> u8 {
 fn main() -> u8 {
   command = cli.read<Command>("curvature") catch e { return cli.report(e) }
   match command {
-    :check(files) => run_each(files, check_file)
+    :check(files, options) => check(files, options)
     :expand(file, options) => run(file, () => expand_file(file, options))
     :contract(file, sum, options) => contract(file, sum.text(), options)
     :compare(files) => run_each(files, compare_file)

@@ -1,10 +1,13 @@
 // Finds the points at which a sum can be worked, and works it at one of them.
 import ./conventions { Conventions }
-import ./formula { Factor, Sum, letters }
+import ./formula { Equation, Factor, Sum, letters }
+import ./fraction { Fraction }
+import ./listing { label }
 import ./metric { Flaw, Metric }
 import ./product { Operand }
 import ./spacetime { Spacetime }
 import ./sparse { Sparse }
+import ./swap { Index }
 
 // A point, with the tables that some factors need. There's a metric only if they need one.
 pub type Site {
@@ -20,6 +23,9 @@ pub data Survey {
   skipped: Map<Text, Text> = Map(),  // Each value is a tensor that has no table at that point.
   flawed: Map<Text, Flaw> = Map(),
 }
+
+// How many of an equation's components differ, and the first of them in dictionary order.
+pub data Mismatch { count: Size, index: Index, left: Fraction, right: Fraction }
 
 pub fn survey(spacetime: Spacetime, conventions: Conventions, factors: [Factor]) -> Survey {
   from spacetime, conventions
@@ -48,6 +54,20 @@ pub fn survey(spacetime: Spacetime, conventions: Conventions, factors: [Factor])
 
 pub fn Survey.flaws(self, metric_name: Str) -> List<Text> {
   @flawed.map((point, flaw) => "the metric {metric_name} {flaw.description} at {point}")
+}
+
+// Returns none if the equation holds here.
+pub fn Site.mismatch(self, equation: Equation) -> Mismatch? {
+  (left, right) = (@evaluate(equation.left), @evaluate(equation.right))
+  differences = left.differences(right)
+  index = try differences.min()
+  Mismatch { count: differences.size, index, left: left.value(index), right: right.value(index) }
+}
+
+pub fn Mismatch.report(self, coordinates: [Text]) -> Text {
+  count = @count.with_noun("component differs", "components differ")
+  first = label("", @index, coordinates)
+  "{count}, first at {first}, where the left is {@left} and the right is {@right}"
 }
 
 // Returns the sum's components, with a slot for each of its free letters.
