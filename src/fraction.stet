@@ -3,6 +3,7 @@ part proofs/fraction
 
 import big { Integer, Nat }
 import ./divisors { gcd, greatest_common }
+import ./rational { Rational }
 
 // A Fraction is kept in lowest terms, so `==` compares values.
 pub type Fraction { numerator: Integer, denominator: Nat }
@@ -31,6 +32,11 @@ pub spec fn Fraction.ratio(self) -> Ratio {
   Ratio { above: @numerator.value(), below: @denominator.value() }
 }
 
+pub spec fn Fraction.exact(self) -> Rational {
+  opaque
+  Rational.of(@ratio())
+}
+
 // Every conflict is decided by `==`, and this says that it compares the numbers.
 pub proof fn equality_is_by_value(first: Fraction, second: Fraction) {
   claim (first == second) == first.ratio().equals(second.ratio())
@@ -45,6 +51,16 @@ pub proof fn equality_is_by_value(first: Fraction, second: Fraction) {
     first.numerator.equals_by_value(second.numerator)
     first.denominator.equals_by_value(second.denominator)
   }
+}
+
+pub proof fn exact_is_faithful(first: Fraction, second: Fraction) {
+  claim (first == second) == (first.exact() == second.exact())
+  claim first.is_zero() == (first.exact() == Rational.zero())
+
+  equality_is_by_value(first, second)
+  rational.of_is_by_value(first.ratio(), second.ratio())
+  rational.of_is_by_value(first.ratio(), Ratio { above: 0, below: 1 })
+  rational.of_units()
 }
 
 pub Fraction is Equal
@@ -96,12 +112,14 @@ pub proof fn spelling_is_exact(first: Fraction, second: Fraction) {
 
 pub fn Fraction.zero() -> Fraction {
   claim result.ratio() == Ratio { above: 0, below: 1 }
+  claim result.exact() == Rational.zero() by { rational.of_units() }
 
   Fraction { numerator: Integer.from_int(0), denominator: Nat.from_u64(1) }
 }
 
 pub fn Fraction.one() -> Fraction {
   claim result.ratio() == Ratio { above: 1, below: 1 }
+  claim result.exact() == Rational.one() by { rational.of_units() }
 
   Fraction { numerator: Integer.from_int(1), denominator: Nat.from_u64(1) }
 }
@@ -147,6 +165,10 @@ pub proof fn negation_laws(value: Fraction) {
 
 pub fn Fraction.plus(take self, other: Fraction) -> Fraction {
   claim result.ratio().equals((old self).ratio().plus(other.ratio()))
+  claim result.exact() == (old self).exact().plus(other.exact()) by {
+    rational.of_sum((old self).ratio(), other.ratio())
+    rational.of_is_by_value(result.ratio(), (old self).ratio().plus(other.ratio()))
+  }
 
   if other.is_zero() { return self }
   if @is_zero() { return other }
@@ -175,6 +197,10 @@ pub fn Fraction.plus(take self, other: Fraction) -> Fraction {
 
 pub fn Fraction.times(self, other: Fraction) -> Fraction {
   claim result.ratio().equals(@ratio().times(other.ratio()))
+  claim result.exact() == @exact().times(other.exact()) by {
+    rational.of_product(@ratio(), other.ratio())
+    rational.of_is_by_value(result.ratio(), @ratio().times(other.ratio()))
+  }
 
   lowest_terms(@numerator.mul(other.numerator), @denominator.mul(other.denominator))
 }

@@ -6,7 +6,7 @@ pub proof fn sums_of_equals(sum: Ratio, first: Ratio, same: Ratio, second: Ratio
   claim sum.equals(same.plus(second))
 }
 
-proof fn equals_is_transitive(first: Ratio, second: Ratio, third: Ratio) {
+pub proof fn equals_is_transitive(first: Ratio, second: Ratio, third: Ratio) {
   require first.equals(second), second.equals(third)
   claim first.equals(third)
 }
