@@ -1,6 +1,9 @@
 // Lowers an index by one point's metric, or raises it by the exact inverse.
+part proofs/metric
+
 import ./formula { Height }
 import ./fraction { Fraction }
+import ./rational { Rational, total }
 import ./sparse { Sparse }
 import ./swap { Index }
 
@@ -9,6 +12,105 @@ pub type Metric {
   pub readonly components: Sparse,
   pub readonly inverse: Sparse,
 }
+  claim is_symmetric(@components, @dimension)
+  claim undoes(@components, @inverse, @dimension) and undoes(@inverse, @components, @dimension)
+
+spec fn is_symmetric(matrix: Sparse, dimension: Size) -> Bool {
+  every row in 0..dimension {
+    every column in 0..row { matrix.exact([row, column]) == matrix.exact([column, row]) }
+  }
+}
+
+// The product of the two matrices is the identity.
+spec fn undoes(first: Sparse, second: Sparse, dimension: Size) -> Bool {
+  opaque
+  every row in 0..dimension {
+    every column in 0..dimension {
+      product_at(first, second, dimension, row, column)
+        == if row == column { Rational.one() } else { Rational.zero() }
+    }
+  }
+}
+
+spec fn product_at(
+  first: Sparse,
+  second: Sparse,
+  dimension: Size,
+  row: Size,
+  column: Size,
+) -> Rational {
+  opaque
+  image(second, 0, first, dimension, [row, column])
+}
+
+// A component of the table, once one of its slots has been multiplied by the matrix.
+pub spec fn image(
+  table: Sparse,
+  slot: Size,
+  matrix: Sparse,
+  dimension: Size,
+  index: [Size],
+) -> Rational {
+  total(dimension, column => image_term(table, slot, matrix, index, column))
+}
+
+pub spec fn image_term(
+  table: Sparse,
+  slot: Size,
+  matrix: Sparse,
+  index: [Size],
+  column: Size,
+) -> Rational {
+  row = index.get(slot) else return Rational.zero()
+  matrix.exact([row, column]).times(table.exact(index.with_item_at(slot, column)))
+}
+
+pub spec fn is_image(
+  product: Sparse,
+  table: Sparse,
+  slot: Size,
+  matrix: Sparse,
+  dimension: Size,
+) -> Bool {
+  every index: Index {
+    if slot < index.size and index[slot] < dimension {
+      product.exact(index) == image(table, slot, matrix, dimension, index)
+    }
+  }
+}
+
+pub spec fn Metric.matrix(self, height: Height) -> Sparse {
+  match height {
+    :lower => @components
+    :upper => @inverse
+  }
+}
+
+// An index that's raised and then lowered, or lowered and then raised, gives back the same table.
+pub proof fn Metric.moves_back(
+  self,
+  table: Sparse,
+  slot: Size,
+  there: Height,
+  back: Height,
+  index: Index,
+) {
+  require there != back, slot < index.size, index[slot] < @dimension
+  claim if @moved(table, slot, there) returns halfway {
+    if @moved(halfway, slot, back) returns restored { restored.exact(index) == table.exact(index) }
+  }
+
+  trip = RoundTrip {
+    table,
+    slot,
+    there: @matrix(there),
+    back: @matrix(back),
+    dimension: @dimension,
+    index,
+  }
+
+  if @moved(table, slot, there) returns halfway { trip.comes_back(halfway) }
+}
 
 pub table Flaw | description: Str {
   unsymmetric  | "is unsymmetric"
@@ -16,16 +118,49 @@ pub table Flaw | description: Str {
 }
 
 pub fn Metric.new(take components: Sparse, dimension: Size) -> Metric {
-  for index, value in components.nonzero {
-    if components.value([index[1], index[0]]) != value { fail Flaw.unsymmetric }
+  claim (fails :unsymmetric) == not is_symmetric(old components, dimension)
+
+  for row in 0..dimension {
+    for column in 0..row {
+      (below, above) = (components.value([row, column]), components.value([column, row]))
+      proof fraction.exact_is_faithful(below, above)
+      if below != above { fail Flaw.unsymmetric }
+    }
   }
 
+  // Nothing is proved of the elimination, so its answer is checked.
   inverse = invert(components, dimension) else fail Flaw.singular
+  if not is_identity(transformed(inverse, 0, components, dimension), dimension)
+      or not is_identity(transformed(components, 0, inverse, dimension), dimension) {
+    panic("elimination gives the inverse")
+  }
+
   Metric { dimension, components, inverse }
+}
+
+fn is_identity(matrix: Sparse, dimension: Size) -> Bool {
+  claim if result {
+    every row in 0..dimension {
+      every column in 0..dimension {
+        matrix.exact([row, column]) == if row == column { Rational.one() } else { Rational.zero() }
+      }
+    }
+  }
+
+  for row in 0..dimension {
+    for column in 0..dimension {
+      expected = if row == column { Fraction.one() } else { Fraction.zero() }
+      if matrix.value([row, column]) != expected { return false }
+    }
+  }
+
+  true
 }
 
 // Moves the index in one of a table's slots to this height, from the other.
 pub fn Metric.moved(self, table: Sparse, slot: Size, height: Height) -> Sparse {
+  claim is_image(result, table, slot, @matrix(height), @dimension)
+
   match height {
     :lower => transformed(table, slot, @components, @dimension)
     :upper => transformed(table, slot, @inverse, @dimension)
@@ -34,26 +169,62 @@ pub fn Metric.moved(self, table: Sparse, slot: Size, height: Height) -> Sparse {
 
 // Multiplies one slot of a table by a matrix.
 fn transformed(table: Sparse, slot: Size, matrix: Sparse, dimension: Size) -> Sparse {
+  claim is_image(result, table, slot, matrix, dimension)
+
   var product = Sparse.zeros()
-  for index in candidates(table, slot, matrix, dimension) {
-    var sum = Fraction.zero()
-    for column in 0..dimension {
-      weight = matrix.nonzero.get([index[slot], column]) else continue
-      value = table.nonzero.get(replaced(index, slot, column)) else continue
-      sum = sum.plus(weight.times(value))
+  indexes = candidates(table, slot, matrix, dimension)
+  for index in indexes {
+    invariant every each: Index {
+      is_done = indexes.has(each) and not _rest.has(each)
+      product.exact(each)
+        == if is_done { image(table, slot, matrix, dimension, each) } else { Rational.zero() }
     }
 
-    product.set(index, sum)
+    product.set(index, component(table, slot, matrix, dimension, index))
+  }
+
+  prove every index: Index {
+    if slot < index.size and index[slot] < dimension and not indexes.has(index) {
+      image(table, slot, matrix, dimension, index) == Rational.zero()
+    }
+  } by {
+    others_are_zero(indexes, table, slot, matrix, dimension, index)
   }
 
   product
 }
 
+fn component(table: Sparse, slot: Size, matrix: Sparse, dimension: Size, index: Index) -> Fraction {
+  claim result.exact() == image(table, slot, matrix, dimension, index)
+
+  var sum = Fraction.zero()
+  for column in 0..dimension {
+    invariant sum.exact() == image(table, slot, matrix, column, index)
+
+    proof zero_terms_add_nothing(sum.exact())
+    weight = matrix.nonzero.get([index[slot], column]) else continue
+    value = table.nonzero.get(replaced(index, slot, column)) else continue
+    sum = sum.plus(weight.times(value))
+  }
+
+  sum
+}
+
 // Returns the indexes at which that product has a term that isn't zero.
 fn candidates(table: Sparse, slot: Size, matrix: Sparse, dimension: Size) -> Set<Index> {
+  claim are_candidates(result, table, slot, matrix, dimension)
+
   var found = Set<Index>()
   for index, _ in table.nonzero {
+    invariant every done, _ in table.nonzero {
+      _rest.has(done) or has_images(found, done, slot, matrix, dimension)
+    }
+
+    spec before = found
     for row in 0..dimension {
+      invariant has_images(found, index, slot, matrix, row)
+      invariant every earlier in before { found.has(earlier) }
+
       if matrix.nonzero.has([row, index[slot]]) { found.add(replaced(index, slot, row)) }
     }
   }
@@ -62,6 +233,8 @@ fn candidates(table: Sparse, slot: Size, matrix: Sparse, dimension: Size) -> Set
 }
 
 fn replaced(index: [Size], slot: Size, coordinate: Size) -> Index {
+  claim slot < index.size and result == index.with_item_at(slot, coordinate)
+
   var changed = copy index
   changed[slot] = coordinate
   changed

@@ -237,7 +237,26 @@ proof fn middle_terms_swap(a: Rational, b: Rational, c: Rational, d: Rational) {
   plus_associative(a, c, b.plus(d))
 }
 
-pub proof fn totals_swap(rows: Size, columns: Size, cell: fn(Size, Size) -> Rational) {
+pub proof fn totals_swap(
+  rows: Size,
+  columns: Size,
+  cell: fn(Size, Size) -> Rational,
+  row_sum: fn(Size) -> Rational,
+  column_sum: fn(Size) -> Rational,
+) {
+  require every i: Size { i >= rows or row_sum(i) == total(columns, j => cell(i, j)) }
+  require every j: Size {
+    j >= columns or column_sum(j) == total(rows, i => cell(i, j))
+  }
+
+  claim total(rows, row_sum) == total(columns, column_sum)
+
+  total_same(rows, row_sum, i => total(columns, j => cell(i, j)))
+  total_same(columns, column_sum, j => total(rows, i => cell(i, j)))
+  nested_totals_swap(rows, columns, cell)
+}
+
+proof fn nested_totals_swap(rows: Size, columns: Size, cell: fn(Size, Size) -> Rational) {
   claim total(rows, i => total(columns, j => cell(i, j)))
     == total(columns, j => total(rows, i => cell(i, j)))
 
@@ -245,7 +264,7 @@ pub proof fn totals_swap(rows: Size, columns: Size, cell: fn(Size, Size) -> Rati
     total_of_zeros(columns, j => total(rows, i => cell(i, j)))
   } else {
     last: Size = rows - 1
-    totals_swap(last, columns, cell)
+    nested_totals_swap(last, columns, cell)
     total_of_sums(
       columns,
       j => total(last, i => cell(i, j)),
