@@ -15,8 +15,36 @@ pub data Factor { tensor: Text, slots: List<Slot> }
 // The coefficient includes the term's sign.
 pub data Term { coefficient: Fraction, factors: List<Factor>, summed: List<Letter> }
 
-pub data Sum { free: List<Slot>, terms: List<Term> }
-pub data Equation { left: Sum, right: Sum }
+pub type Sum { pub readonly free: List<Slot>, pub readonly terms: List<Term> }
+  claim are_in_order(@free)
+  claim every term in @terms { are_sorted_out(slots_of(term.factors), @free, term.summed) }
+
+pub type Equation { pub readonly left: Sum, pub readonly right: Sum }
+  claim @left.free == @right.free
+
+spec fn are_in_order(slots: [Slot]) -> Bool {
+  every later in 0..slots.size {
+    every at in 0..later { slots[at].letter < slots[later].letter }
+  }
+}
+
+// No letter appears twice at one height. Those that appear at both are summed, and the rest are
+// free.
+pub spec fn are_sorted_out(slots: [Slot], free: [Slot], summed: [Letter]) -> Bool {
+  summed.all_distinct(letter => letter)
+    and every letter: Letter { is_sorted_out(letter, slots, free, summed) }
+}
+
+pub spec fn is_sorted_out(letter: Letter, slots: [Slot], free: [Slot], summed: [Letter]) -> Bool {
+  (below, above) = (Slot { letter, height: :lower }, Slot { letter, height: :upper })
+  slots.count(slot => slot == below) <= 1
+    and slots.count(slot => slot == above) <= 1
+    and summed.has(letter) == (slots.has(below) and slots.has(above))
+    and free.has(below) == (slots.has(below) and not slots.has(above))
+    and free.has(above) == (slots.has(above) and not slots.has(below))
+}
+
+pub spec fn slots_of(factors: [Factor]) -> [Slot] { factors.flat_map(factor => factor.slots) }
 
 // Says what's wrong with a sum, an equation or an option.
 pub data Refusal { message: Text }
@@ -29,7 +57,13 @@ pub Slot is Shown {
   }
 }
 
-pub fn letters(slots: [Slot]) -> List<Letter> { slots.map(slot => slot.letter) }
+pub fn letters(slots: [Slot]) -> List<Letter> {
+  claim result == letters_of(slots)
+
+  slots.map(slot => slot.letter)
+}
+
+pub spec fn letters_of(slots: [Slot]) -> [Letter] { slots.map(slot => slot.letter) }
 
 pub fn Sum.factors(self) -> List<Factor> { @terms.flat_map(term => term.factors) }
 
@@ -69,14 +103,18 @@ fn parse_slot(text: Str) -> Slot? {
 fn parse_sum(words: [Str]) -> Sum {
   var negates = words.first() == "-"
   var rest = if negates { words[1..] } else { words }
-  var sum = Sum { free: [], terms: [] }
+  var terms = List<Term>(), first_free = List<Slot>()
   loop {
+    invariant every done in terms {
+      are_sorted_out(slots_of(done.factors), first_free, done.summed)
+    }
+
     end = rest.find_where(word => word is "+" | "-") else rest.size
     (term, free) = parse_term(rest[..end], negates)
-    if sum.terms.is_empty() { sum.free = free }
-    if free != sum.free { fail mismatch("terms", sum.free, free) }
-    sum.terms.push(term)
-    if end == rest.size { return sum }
+    if terms.is_empty() { first_free = free }
+    if free != first_free { fail mismatch("terms", first_free, free) }
+    terms.push(term)
+    if end == rest.size { return Sum { free, terms } }
 
     negates = rest[end] == "-"
     rest = rest[end + 1..]
@@ -85,6 +123,10 @@ fn parse_sum(words: [Str]) -> Sum {
 
 // Returns the term and its free slots.
 fn parse_term(words: [Str], negates: Bool) -> (Term, List<Slot>) {
+  claim if succeeds {
+    are_in_order(result.1) and are_sorted_out(slots_of(result.0.factors), result.1, result.0.summed)
+  }
+
   first = words.first() else fail Refusal { message: "a term is missing" }
   number = Fraction.parse(first)
   factors = (if number is none { words } else { words[1..] }).map(word => Factor.parse(word))
@@ -94,8 +136,16 @@ fn parse_term(words: [Str], negates: Bool) -> (Term, List<Slot>) {
 
 // Returns a term's free slots and its summed letters, each in the alphabet's order.
 fn sort_letters(slots: [Slot]) -> (List<Slot>, List<Letter>) {
+  claim if succeeds {
+    are_in_order(result.0) and are_sorted_out(slots, result.0, result.1)
+  }
+
   var free = List<Slot>(), summed = List<Letter>()
   for letter in 0..letter_count {
+    invariant are_in_order(free) and every slot in free { slot.letter < letter }
+    invariant summed.all_distinct(done => done) and every done in summed { done < letter }
+    invariant every done: Letter { done >= letter or is_sorted_out(done, slots, free, summed) }
+
     (below, above) = (Slot { letter, height: :lower }, Slot { letter, height: :upper })
     match (slots.count(slot => slot == below), slots.count(slot => slot == above)) {
       (0, 0) => {}

@@ -172,6 +172,19 @@ pub spec fn total(count: Size, term: fn(Size) -> Rational) -> Rational {
   if count == 0 { Rational.zero() } else { total(count - 1, term).plus(term(count - 1)) }
 }
 
+// A spec function can call itself from `map`, but not from `total`, so it adds up a list.
+pub spec fn sum_of(terms: [Rational]) -> Rational {
+  last = terms.last() else return Rational.zero()
+  sum_of(terms[..terms.size - 1]).plus(last)
+}
+
+pub proof fn sum_is_total(terms: [Rational], count: Size, term: fn(Size) -> Rational) {
+  require terms.size == count, every k in 0..count { terms[k] == term(k) }
+  claim sum_of(terms) == total(count, term)
+
+  if count > 0 { sum_is_total(terms[..count - 1], count - 1, term) }
+}
+
 pub proof fn total_same(count: Size, f: fn(Size) -> Rational, g: fn(Size) -> Rational) {
   require every k in 0..count { f(k) == g(k) }
   claim total(count, f) == total(count, g)

@@ -1,6 +1,8 @@
 // Finds the points at which a sum can be worked, and works it at one of them.
+part proofs/site
+
 import ./conventions { Conventions }
-import ./formula { Equation, Factor, Sum, letters }
+import ./formula { Equation, Factor, Letter, Slot, Sum, Term, letters, letters_of }
 import ./fraction { Fraction }
 import ./listing { label }
 import ./metric { Flaw, Metric }
@@ -75,6 +77,7 @@ pub fn Site.evaluate(self, sum: Sum) -> Sparse {
   var total = Sparse.zeros()
   for term in sum.terms {
     operands = term.factors.map(factor => @operand(factor))
+    proof letters_are_known(sum, term, operands)
     table = product.contract(operands, term.summed, letters(sum.free), @dimension())
     total.add(term.coefficient, table)
   }
@@ -84,6 +87,8 @@ pub fn Site.evaluate(self, sum: Sum) -> Sparse {
 
 // Returns a factor's table, with its indices at the heights that were written.
 fn Site.operand(self, factor: Factor) -> Operand {
+  claim result.letters == letters_of(factor.slots)
+
   var table = @stored(factor.tensor)
   for at, slot in factor.slots {
     if slot.height == @conventions.stored_height(factor.tensor, at) { continue }
