@@ -16,6 +16,10 @@ pub spec fn is_within(assignment: Assignment, dimension: Size) -> Bool {
   every letter: Letter { assignment[letter] < dimension }
 }
 
+pub spec fn is_index(index: [Size], rank: Int, dimension: Size) -> Bool {
+  index.size == rank and every coordinate in index { coordinate < dimension }
+}
+
 pub spec fn index_at(letters: [Letter], assignment: Assignment) -> [Size] {
   letters.map(letter => assignment[letter])
 }

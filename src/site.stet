@@ -1,12 +1,13 @@
 // Finds the points at which a sum can be worked, and works it at one of them.
-part proofs/site
+part meaning, proofs/site
 
 import ./conventions { Conventions }
-import ./formula { Equation, Factor, Letter, Slot, Sum, Term, letters, letters_of }
+import ./formula { Equation, Factor, Height, Letter, Slot, Sum, Term, letters, letters_of }
 import ./fraction { Fraction }
 import ./listing { label }
 import ./metric { Flaw, Metric }
-import ./product { Operand }
+import ./product { Assignment, Operand, assigned, index_at, is_within }
+import ./rational { Rational, sum_of }
 import ./spacetime { Spacetime }
 import ./sparse { Sparse }
 import ./swap { Index }
@@ -18,6 +19,7 @@ pub type Site {
   conventions: read Conventions,
   metric: Metric?,
 }
+  claim if @metric is some(known) { known.dimension == @spacetime.listing.coordinates.size }
 
 // Each of a file's points is in one of these, in the order of the `point` lines.
 pub data Survey {
@@ -72,12 +74,25 @@ pub fn Mismatch.report(self, coordinates: [Text]) -> Text {
   "{count}, first at {first}, where the left is {@left} and the right is {@right}"
 }
 
+spec fn Site.is_table_of(self, table: Sparse, free: [Slot], terms: [Term]) -> Bool {
+  every assignment: Assignment {
+    if is_within(assignment, @dimension()) {
+      table.exact(index_at(letters_of(free), assignment)) == @sum_value(terms, assignment)
+    }
+  }
+}
+
 // Returns the sum's components, with a slot for each of its free letters.
 pub fn Site.evaluate(self, sum: Sum) -> Sparse {
+  claim @is_table_of(result, sum.free, sum.terms)
+
   var total = Sparse.zeros()
-  for term in sum.terms {
+  for at, term in sum.terms {
+    invariant @is_table_of(total, sum.free, sum.terms[..at])
+
     operands = term.factors.map(factor => @operand(factor))
     proof letters_are_known(sum, term, operands)
+    proof @operands_give_the_term(term, operands)
     table = product.contract(operands, term.summed, letters(sum.free), @dimension())
     total.add(term.coefficient, table)
   }
@@ -87,20 +102,26 @@ pub fn Site.evaluate(self, sum: Sum) -> Sparse {
 
 // Returns a factor's table, with its indices at the heights that were written.
 fn Site.operand(self, factor: Factor) -> Operand {
-  claim result.letters == letters_of(factor.slots)
+  claim @stands_for(result, factor)
 
   var table = @stored(factor.tensor)
   for at, slot in factor.slots {
+    invariant @has_heights(table, factor, at)
+
     if slot.height == @conventions.stored_height(factor.tensor, at) { continue }
 
     metric = @metric else panic("the survey was for this factor")
+    spec before = table
     table = metric.moved(table, at, slot.height)
+    proof @one_more_height(before, table, factor, at)
   }
 
   Operand { letters: letters(factor.slots), table: Frozen.of(table) }
 }
 
 fn Site.stored(self, tensor: Str) -> Sparse {
+  claim every index: Index { result.exact(index) == @stored_value(tensor, index) }
+
   Sparse.of(@spacetime.table(tensor, @point) else panic("the survey found this table"))
 }
 
