@@ -24,7 +24,8 @@ pub data Entry { line: Int, component: Component }
 
 // Tables are found by a tensor's name, so a second tensor with that name would hide the first.
 pub spec fn Listing.is_well_formed(self) -> Bool {
-  @tensors.all_distinct(tensor => tensor.name)
+  @coordinates.size > 0
+    and @tensors.all_distinct(tensor => tensor.name)
     and every tensor in @tensors { tensor.is_well_formed(@coordinates.size) }
 }
 

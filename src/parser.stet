@@ -175,7 +175,7 @@ fn parse_value(line: Line, word: Str) -> Fraction {
 }
 
 fn parse_coordinates(line: Line) -> Coordinates {
-  claim if succeeds { are_numbered(result) }
+  claim if succeeds { are_numbered(result) and result.size > 0 }
 
   var coordinates = Coordinates()
   for word in line.text.words() {

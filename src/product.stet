@@ -20,6 +20,12 @@ pub spec fn is_index(index: [Size], rank: Int, dimension: Size) -> Bool {
   index.size == rank and every coordinate in index { coordinate < dimension }
 }
 
+pub spec fn has_shape(table: Sparse, rank: Int, dimension: Size) -> Bool {
+  every index: Index {
+    is_index(index, rank, dimension) or table.exact(index) == Rational.zero()
+  }
+}
+
 pub spec fn index_at(letters: [Letter], assignment: Assignment) -> [Size] {
   letters.map(letter => assignment[letter])
 }
@@ -74,7 +80,8 @@ pub fn contract(
   free: [Letter],
   dimension: Size,
 ) -> Sparse {
-  proved require are_letters_of(operands, summed, free)
+  proved require dimension > 0 and are_letters_of(operands, summed, free)
+  claim has_shape(result, free.size, dimension)
   claim every assignment: Assignment {
     if is_within(assignment, dimension) {
       result.exact(index_at(free, assignment))
@@ -143,12 +150,13 @@ fn letters_left(operands: [Operand], summed: [Letter]) -> List<Letter> {
 // Nested loops over the free letters and then the summed ones. A loop is skipped if some operand is
 // zero all through it, as it is for nearly all of a table of high rank.
 type Product { operands: [Operand], summed: [Letter], free: [Letter], dimension: Size }
-  claim are_letters_of(@operands, @summed, @free)
+  claim @dimension > 0 and are_letters_of(@operands, @summed, @free)
 
 // For each operand, the nonzero components' indexes that fit the letters chosen so far.
 type Matches = List<List<[Size]>>
 
 fn Product.table(self) -> Sparse {
+  claim has_shape(result, @free.size, @dimension)
   claim every assignment: Assignment {
     if is_within(assignment, @dimension) {
       result.exact(index_at(@free, assignment)) == @at(assignment)
@@ -170,7 +178,8 @@ fn Product.fill(
   matches: Matches,
 ) {
   proved require are_separate(@summed, open) and @is_covered(matches, assignment, open + @summed)
-  claim @only_improves(table, old table)
+  proved require is_within(assignment, @dimension) and has_shape(table, @free.size, @dimension)
+  claim @only_improves(table, old table) and has_shape(table, @free.size, @dimension)
   claim every other: Assignment {
     if @leads_to(assignment, open, other) { @is_done(table, other) }
   }
@@ -187,7 +196,7 @@ fn Product.fill(
   }
 
   for coordinate in 0..@dimension {
-    invariant @only_improves(table, old table)
+    invariant @only_improves(table, old table) and has_shape(table, @free.size, @dimension)
     invariant every other: Assignment {
       if @leads_to(assignment, open, other) and other[letter] < coordinate {
         @is_done(table, other)

@@ -60,11 +60,21 @@ pub fn Survey.flaws(self, metric_name: Str) -> List<Text> {
   @flawed.map((point, flaw) => "the metric {metric_name} {flaw.description} at {point}")
 }
 
-// Returns none if the equation holds here.
+pub spec fn Site.holds(self, equation: Equation) -> Bool {
+  every assignment: Assignment {
+    if is_within(assignment, @dimension()) {
+      @sum_value(equation.left.terms, assignment) == @sum_value(equation.right.terms, assignment)
+    }
+  }
+}
+
 pub fn Site.mismatch(self, equation: Equation) -> Mismatch? {
+  claim (result is none) == @holds(equation)
+
   (left, right) = (@evaluate(equation.left), @evaluate(equation.right))
   differences = left.differences(right)
   index = try differences.min()
+  proof @difference_is_real(equation, left, right, index)
   Mismatch { count: differences.size, index, left: left.value(index), right: right.value(index) }
 }
 
@@ -75,7 +85,7 @@ pub fn Mismatch.report(self, coordinates: [Text]) -> Text {
 }
 
 spec fn Site.is_table_of(self, table: Sparse, free: [Slot], terms: [Term]) -> Bool {
-  every assignment: Assignment {
+  product.has_shape(table, free.size, @dimension()) and every assignment: Assignment {
     if is_within(assignment, @dimension()) {
       table.exact(index_at(letters_of(free), assignment)) == @sum_value(terms, assignment)
     }
@@ -94,6 +104,8 @@ pub fn Site.evaluate(self, sum: Sum) -> Sparse {
     proof letters_are_known(sum, term, operands)
     proof @operands_give_the_term(term, operands)
     table = product.contract(operands, term.summed, letters(sum.free), @dimension())
+    proof rational.units(term.coefficient.exact())
+    proof rational.units(Rational.zero())
     total.add(term.coefficient, table)
   }
 

@@ -149,3 +149,37 @@ proof fn Site.same_product(self, operands: [Operand], factors: [Factor], assignm
     )
   }
 }
+
+// Gives each letter the coordinate in its slot of the index.
+spec fn assignment_for(free: [Letter], index: [Size]) -> Assignment {
+  (some(letter), some(coordinate)) =
+    (free.first(), index.first()) else return [0; formula.letter_count]
+  assigned(assignment_for(free[1..], index[1..]), letter, coordinate)
+}
+
+proof fn every_index_is_assigned(free: [Letter], index: [Size], dimension: Size) {
+  require dimension > 0,
+    free.all_distinct(letter => letter),
+    product.is_index(index, free.size, dimension)
+  claim is_within(assignment_for(free, index), dimension)
+  claim every slot, letter in free { assignment_for(free, index)[letter] == index[slot] }
+
+  if free.size > 0 { every_index_is_assigned(free[1..], index[1..], dimension) }
+}
+
+proof fn Site.difference_is_real(
+  self,
+  equation: Equation,
+  left: Sparse,
+  right: Sparse,
+  index: Index,
+) {
+  require @is_table_of(left, equation.left.free, equation.left.terms)
+  require @is_table_of(right, equation.right.free, equation.right.terms)
+  require left.exact(index) != right.exact(index)
+  claim not @holds(equation)
+
+  free = letters_of(equation.left.free)
+  every_index_is_assigned(free, index, @dimension())
+  prove index_at(free, assignment_for(free, index)) == index
+}
