@@ -40,6 +40,12 @@ pub fn Conventions.needs_metric(self, factors: [Factor]) -> Bool {
 }
 
 pub fn Conventions.needed_tensors(self, factors: [Factor]) -> List<Text> {
+  claim every name: Text {
+    result.has(name)
+      == ((any factor in factors { factor.tensor == name })
+        or (name == @metric() and @needs_metric(factors)))
+  }
+
   var names: List<Text> = factors.map(factor => factor.tensor)
   if @needs_metric(factors) { names.push(@metric()) }
   names

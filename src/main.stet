@@ -53,12 +53,14 @@ Expand is cli.Cli
 Contract is cli.Cli { metric as "--metric NAME", stored as "--stored FACTOR" }
 Rewrite is cli.Cli { out as "-o --out FILE" }
 
+type ErrorCode = u8 where it > 0
+
 type Failure =
   | contradictory(List<Contradiction>)
   | different(List<Text>)
   | failed_points(subject: Text, problems: List<Text>)
   | refused(Text)
-  | reported(exit_code: u8)
+  | reported(ErrorCode)
   | unreadable(Text)
   | unwritten(Text)
 
@@ -95,9 +97,15 @@ fn check(files: Files, options: Check) -> u8 {
 }
 
 fn check_file(file: cli.File, equations: [Equation], conventions: Conventions) {
+  claim before Console.print(_) {
+    check_equation never failed and check_equation.calls.size == equations.size
+  }
+
   spacetime = load_with(file, conventions)
   var verdicts = List<Text>(), worst: u8 = 0
   for at, equation in equations {
+    invariant check_equation.calls.size == at and (worst > 0 or check_equation never failed)
+
     subject = "{file.text()}: equation {at + 1}"
     code = run(file, () => verdicts.push(check_equation(subject, spacetime, conventions, equation)))
     worst = max(worst, code)
@@ -117,9 +125,18 @@ fn check_equation(
   conventions: Conventions,
   equation: Equation,
 ) -> Text {
+  // It succeeds just when the equation holds, by a sound metric, at every point that isn't skipped.
+  claim if succeeds { survey returned _ }
+  claim every survey returned found {
+    succeeds == (found.flawed.is_empty() and every place in found.sites { place.holds(equation) })
+  }
+
   found = survey(subject, spacetime, conventions, equation.factors())
   var problems = found.flaws(conventions.metric())
-  for place in found.sites {
+  for at, place in found.sites {
+    invariant problems.is_empty()
+      == (found.flawed.is_empty() and every done in found.sites[..at] { done.holds(equation) })
+
     if place.mismatch(equation) is some(mismatch) {
       problems.push("fails at {place.point}: {mismatch.report(spacetime.listing.coordinates)}")
     }
@@ -146,6 +163,10 @@ fn refuse(refusal: Refusal) -> u8 {
 }
 
 fn contract_file(file: cli.File, sum: Sum, conventions: Conventions, only_nonzero: Bool) {
+  claim before Console.print(_) {
+    any survey returned found { found.flawed.is_empty() }
+  }
+
   spacetime = load_with(file, conventions)
   found = survey(file.text(), spacetime, conventions, sum.factors())
   if not found.flawed.is_empty() {
@@ -178,6 +199,9 @@ fn survey(
   factors: [Factor],
 ) -> Survey {
   from spacetime, conventions
+  claim if succeeds {
+    any site.survey returned found { identical(result, found) }
+  }
 
   conventions.check_factors(factors, spacetime.listing) catch e {
     fail Failure.refused("{subject}: {e.message}")

@@ -118,6 +118,10 @@ pub table Flaw | description: Str {
 }
 
 pub fn Metric.new(take components: Sparse, dimension: Size) -> Metric {
+  claim if succeeds {
+    identical(result.components, old components) and result.dimension == dimension
+  }
+
   claim (fails :unsymmetric) == not is_symmetric(old components, dimension)
 
   for row in 0..dimension {

@@ -31,12 +31,47 @@ pub data Survey {
 // How many of an equation's components differ, and the first of them in dictionary order.
 pub data Mismatch { count: Size, index: Index, left: Fraction, right: Fraction }
 
+spec fn has_tables(
+  spacetime: Spacetime,
+  conventions: Conventions,
+  factors: [Factor],
+  point: Str,
+) -> Bool {
+  (every factor in factors { spacetime.table(factor.tensor, point) is not none })
+    and (spacetime.table(conventions.metric(), point) is not none
+      or not conventions.needs_metric(factors))
+}
+
+// The site has this file's tables, and its metric is the one that the file has at its point.
+spec fn Site.is_in(self, spacetime: Spacetime, conventions: Conventions) -> Bool {
+  identical(@spacetime, spacetime)
+    and identical(@conventions, conventions)
+    and if @metric is some(known) {
+      every index: Index {
+        known.components.exact(index) == @stored_value(conventions.metric(), index)
+      }
+    }
+}
+
 pub fn survey(spacetime: Spacetime, conventions: Conventions, factors: [Factor]) -> Survey {
   from spacetime, conventions
+  claim every place in result.sites { place.is_in(spacetime, conventions) }
+
+  // A missing table never counts as zero, and no other point is skipped or dropped.
+  claim every place in result.sites { has_tables(spacetime, conventions, factors, place.point) }
+  claim every point, _ in result.skipped { not has_tables(spacetime, conventions, factors, point) }
+  claim result.sites.size + result.skipped.size + result.flawed.size
+    == spacetime.listing.points.size
 
   needed = conventions.needed_tensors(factors)
   var found = Survey {}
   for point, _ in spacetime.listing.points {
+    invariant found.sites.size + found.skipped.size + found.flawed.size + _rest.size()
+      == spacetime.listing.points.size
+    invariant every later: Text {
+      if _rest.has(later) { not found.skipped.has(later) and not found.flawed.has(later) }
+    }
+
     if needed.first_where(tensor => spacetime.table(tensor, point) is none) is some(missing) {
       found.skipped[point] = missing
       continue
