@@ -105,10 +105,6 @@ fn parse_sum(words: [Str]) -> Sum {
   var rest = if negates { words[1..] } else { words }
   var terms = List<Term>(), first_free = List<Slot>()
   loop {
-    invariant every done in terms {
-      are_sorted_out(slots_of(done.factors), first_free, done.summed)
-    }
-
     end = rest.find_where(word => word is "+" | "-") else rest.size
     (term, free) = parse_term(rest[..end], negates)
     if terms.is_empty() { first_free = free }

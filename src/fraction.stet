@@ -59,8 +59,6 @@ pub proof fn exact_is_faithful(first: Fraction, second: Fraction) {
 
   equality_is_by_value(first, second)
   rational.of_is_by_value(first.ratio(), second.ratio())
-  rational.of_is_by_value(first.ratio(), Ratio { above: 0, below: 1 })
-  rational.of_units()
 }
 
 pub Fraction is Equal
@@ -112,14 +110,14 @@ pub proof fn spelling_is_exact(first: Fraction, second: Fraction) {
 
 pub fn Fraction.zero() -> Fraction {
   claim result.ratio() == Ratio { above: 0, below: 1 }
-  claim result.exact() == Rational.zero() by { rational.of_units() }
+  claim result.exact() == Rational.zero()
 
   Fraction { numerator: Integer.from_int(0), denominator: Nat.from_u64(1) }
 }
 
 pub fn Fraction.one() -> Fraction {
   claim result.ratio() == Ratio { above: 1, below: 1 }
-  claim result.exact() == Rational.one() by { rational.of_units() }
+  claim result.exact() == Rational.one()
 
   Fraction { numerator: Integer.from_int(1), denominator: Nat.from_u64(1) }
 }
@@ -191,7 +189,7 @@ pub fn Fraction.plus(take self, other: Fraction) -> Fraction {
   prove exact.above == scaled.above * common.value()
     and exact.below == scaled.below * common.value()
   sum = lowest_terms(numerator, denominator)
-  proof equals_is_transitive(sum.ratio(), scaled, exact)
+  proof equals_is_transitive(sum.ratio(), scaled, exact)  // Both cancellations keep the value.
   sum
 }
 

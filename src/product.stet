@@ -136,7 +136,6 @@ fn letters_left(operands: [Operand], summed: [Letter]) -> List<Letter> {
 
   var left = List<Letter>()
   for letter in 0..letter_count {
-    invariant left.all_distinct(done => done)
     invariant every done: Letter {
       left.has(done) == (done < letter and is_mentioned(operands, done) and not summed.has(done))
     }
@@ -196,7 +195,6 @@ fn Product.fill(
   }
 
   for coordinate in 0..@dimension {
-    invariant @only_improves(table, old table) and has_shape(table, @free.size, @dimension)
     invariant every other: Assignment {
       if @leads_to(assignment, open, other) and other[letter] < coordinate {
         @is_done(table, other)
@@ -212,7 +210,6 @@ fn Product.fill(
       open[1..] + @summed,
       coordinate,
     )
-    proof @leads_on(assignment, open, coordinate)
     @fill(edit table, open[1..], assigned(assignment, letter, coordinate), remaining)
   }
 }

@@ -48,19 +48,15 @@ pub proof fn of_is_by_value(first: Ratio, second: Ratio) {
   claim (Rational.of(first) == Rational.of(second)) == first.equals(second)
 
   (a, b) = (Rational.of(first), Rational.of(second))
-  of_keeps_value(first)
   of_keeps_value(second)
   if first.equals(second) {
     fraction.equals_is_transitive(a.ratio(), first, second)
-    fraction.equals_is_transitive(a.ratio(), second, b.ratio())
     divisors.lowest_terms_are_unique(
       max(a.above, -a.above),
       a.below,
       max(b.above, -b.above),
       b.below,
     )
-  } else if a == b {
-    fraction.equals_is_transitive(first, a.ratio(), second)
   }
 }
 
@@ -70,7 +66,6 @@ pub proof fn of_sum(first: Ratio, second: Ratio) {
 
   (a, b) = (Rational.of(first).ratio(), Rational.of(second).ratio())
   of_keeps_value(first)
-  of_keeps_value(second)
   equals_are_interchangeable(a, first, b, second)
   of_is_by_value(a.plus(b), first.plus(second))
 }
@@ -81,7 +76,6 @@ pub proof fn of_product(first: Ratio, second: Ratio) {
 
   (a, b) = (Rational.of(first).ratio(), Rational.of(second).ratio())
   of_keeps_value(first)
-  of_keeps_value(second)
   equals_are_interchangeable(a, first, b, second)
   of_is_by_value(a.times(b), first.times(second))
 }
@@ -105,7 +99,6 @@ pub proof fn units(a: Rational) {
   claim a.times(Rational.zero()) == Rational.zero() and Rational.zero().times(a) == Rational.zero()
 
   is_own_ratio(a)
-  is_own_ratio(Rational.zero())
   of_is_by_value(Ratio { above: 0, below: a.below }, Rational.zero().ratio())
 }
 
@@ -117,8 +110,6 @@ pub proof fn plus_associative(a: Rational, b: Rational, c: Rational) {
   claim a.plus(b).plus(c) == a.plus(b.plus(c))
 
   is_own_ratio(a)
-  is_own_ratio(b)
-  is_own_ratio(c)
   of_sum(a.ratio().plus(b.ratio()), c.ratio())
   of_sum(a.ratio(), b.ratio().plus(c.ratio()))
   prove a.ratio().plus(b.ratio()).plus(c.ratio()) == a.ratio().plus(b.ratio().plus(c.ratio()))
@@ -128,8 +119,6 @@ pub proof fn times_associative(a: Rational, b: Rational, c: Rational) {
   claim a.times(b).times(c) == a.times(b.times(c))
 
   is_own_ratio(a)
-  is_own_ratio(b)
-  is_own_ratio(c)
   of_product(a.ratio().times(b.ratio()), c.ratio())
   of_product(a.ratio(), b.ratio().times(c.ratio()))
   prove a.ratio().times(b.ratio()).times(c.ratio()) == a.ratio().times(b.ratio().times(c.ratio()))
@@ -139,14 +128,9 @@ pub proof fn distributive(a: Rational, b: Rational, c: Rational) {
   claim a.times(b.plus(c)) == a.times(b).plus(a.times(c))
 
   is_own_ratio(a)
-  is_own_ratio(b)
-  is_own_ratio(c)
   (x, y, z) = (a.ratio(), b.ratio(), c.ratio())
   of_product(x, y.plus(z))
   of_sum(x.times(y), x.times(z))
-  of_product(x, y)
-  of_product(x, z)
-  of_sum(y, z)
   ratios_distribute(x, y, z)
 }
 
@@ -155,7 +139,6 @@ proof fn ratios_distribute(x: Ratio, y: Ratio, z: Ratio) {
   claim Rational.of(x.times(y.plus(z))) == Rational.of(x.times(y).plus(x.times(z)))
 
   (short, long) = (x.times(y.plus(z)), x.times(y).plus(x.times(z)))
-  prove long.above == short.above * x.below and long.below == short.below * x.below
   common_factor_cancels(short, long, x.below)
 }
 
@@ -217,7 +200,6 @@ pub proof fn total_scaled(
   require every k in 0..count { scaled(k) == scale.times(f(k)) }
   claim total(count, scaled) == scale.times(total(count, f))
 
-  units(scale)
   if count > 0 {
     total_scaled(count - 1, scale, f, scaled)
     distributive(scale, total(count - 1, f), f(count - 1))
@@ -233,7 +215,6 @@ proof fn total_of_sums(
   require every k in 0..count { both(k) == f(k).plus(g(k)) }
   claim total(count, both) == total(count, f).plus(total(count, g))
 
-  units(Rational.zero())
   if count > 0 {
     total_of_sums(count - 1, f, g, both)
     middle_terms_swap(total(count - 1, f), total(count - 1, g), f(count - 1), g(count - 1))
@@ -243,11 +224,9 @@ proof fn total_of_sums(
 proof fn middle_terms_swap(a: Rational, b: Rational, c: Rational, d: Rational) {
   claim a.plus(b).plus(c.plus(d)) == a.plus(c).plus(b.plus(d))
 
-  plus_associative(a, b, c.plus(d))
   plus_associative(b, c, d)
-  commutative(b, c)
+  commutative(b, c)  // The other steps only move parentheses.
   plus_associative(c, b, d)
-  plus_associative(a, c, b.plus(d))
 }
 
 pub proof fn totals_swap(

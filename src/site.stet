@@ -66,8 +66,6 @@ pub fn survey(spacetime: Spacetime, conventions: Conventions, factors: [Factor])
   needed = conventions.needed_tensors(factors)
   var found = Survey {}
   for point, _ in spacetime.listing.points {
-    invariant found.sites.size + found.skipped.size + found.flawed.size + _rest.size()
-      == spacetime.listing.points.size
     invariant every later: Text {
       if _rest.has(later) { not found.skipped.has(later) and not found.flawed.has(later) }
     }

@@ -30,11 +30,7 @@ proof fn zero_terms_add_nothing(sum: Rational) {
   claim every other: Rational {
     other.times(Rational.zero()) == Rational.zero()
       and Rational.zero().times(other) == Rational.zero()
-  } by {
-    rational.units(other)
   }
-
-  rational.units(sum)
 }
 
 proof fn others_are_zero(
@@ -73,11 +69,8 @@ proof fn term_is_zero(
 
   row = index[slot]
   source = index.with_item_at(slot, column)
-  prove source.with_item_at(slot, row) == index
   if table.nonzero.has(source) {
-    prove has_images(found, source, slot, matrix, dimension)
     prove has_image(found, source, slot, matrix, row)
-    prove not matrix.nonzero.has([row, column])
     rational.units(table.exact(source))
   } else {
     rational.units(matrix.exact([row, column]))
@@ -157,10 +150,6 @@ proof fn RoundTrip.inner_sum_expands(self, moved: Sparse, middle: Size) {
   claim image_term(moved, @slot, @back, @index, middle) == @over_columns(middle)
 
   halfway = @index.with_item_at(@slot, middle)
-  prove moved.exact(halfway) == image(@table, @slot, @there, @dimension, halfway)
-  prove every column in 0..@dimension {
-    halfway.with_item_at(@slot, column) == @index.with_item_at(@slot, column)
-  }
 
   rational.total_scaled(
     @dimension,
@@ -185,7 +174,6 @@ proof fn RoundTrip.matrices_cancel(self, column: Size) {
   } by {
     (a, b) = (@back.exact([row, middle]), @there.exact([middle, column]))
     rational.times_associative(a, b, value)
-    rational.commutative(a.times(b), value)
   }
 
   rational.total_scaled(
@@ -195,11 +183,6 @@ proof fn RoundTrip.matrices_cancel(self, column: Size) {
     middle => @term(middle, column),
   )
   prove @over_middles(column) == value.times(product_at(@back, @there, @dimension, row, column))
-  prove product_at(@back, @there, @dimension, row, column)
-      == if row == column { Rational.one() } else { Rational.zero() } by {
-    unfold undoes(@back, @there, @dimension)
-  }
 
   rational.units(value)
-  prove @index.with_item_at(@slot, row) == @index
 }

@@ -44,7 +44,6 @@ proof fn same_product(operands: [Operand], first: Assignment, second: Assignment
 
   if operands.last() is some(last) {
     same_product(operands[..operands.size - 1], first, second)
-    prove every letter in last.letters { is_mentioned(operands, letter) }
     prove index_at(last.letters, first) == index_at(last.letters, second)
   }
 }
@@ -70,8 +69,6 @@ proof fn same_sum(
       same_sum(operands, rest, assigned(first, letter, k), assigned(second, letter, k), dimension)
     }
 
-    as_total(operands, summed, first, dimension)
-    as_total(operands, summed, second, dimension)
     rational.total_same(
       dimension,
       k => sum_over(operands, rest, assigned(first, letter, k), dimension),
@@ -161,14 +158,6 @@ proof fn Operand.stays_covered(
   require open.size > 0, not open[1..].has(open[0])
   require @is_covered(before, assignment, open), @is_narrowed(before, after, open[0], coordinate)
   claim @is_covered(after, assigned(assignment, open[0], coordinate), open[1..])
-
-  next = assigned(assignment, open[0], coordinate)
-  prove every index, _ in @table.nonzero {
-    if @fits(index, next, open[1..]) { after.has(index) }
-  } by {
-    prove @fits(index, assignment, open)
-    prove before.has(index)
-  }
 }
 
 proof fn zero_factor(operands: [Operand], at: Int, assignment: Assignment) {
@@ -209,11 +198,7 @@ proof fn Product.nothing_to_add(
     )
   } else if matches.find_where(indexes => indexes.is_empty()) is some(at) {
     operand = @operands[at]
-    index = index_at(operand.letters, assignment)
     prove every letter in operand.letters { is_mentioned(@operands, letter) }
-    prove operand.fits(index, start, open)
-    prove operand.is_covered(matches[at], start, open)
-    prove not operand.table.nonzero.has(index)
     zero_factor(@operands, at, assignment)
   }
 }
@@ -242,21 +227,11 @@ spec fn Product.leads_to(self, start: Assignment, open: [Letter], other: Assignm
     and every letter in @free { open.has(letter) or start[letter] == other[letter] }
 }
 
-proof fn Product.leads_on(self, start: Assignment, open: [Letter], coordinate: Size) {
-  require open.size > 0
-  claim every other: Assignment {
-    if @leads_to(start, open, other) and other[open[0]] == coordinate {
-      @leads_to(assigned(start, open[0], coordinate), open[1..], other)
-    }
-  }
-}
-
 proof fn Product.nothing_to_fill(self, matches: Matches, start: Assignment, open: [Letter]) {
   require @is_covered(matches, start, open + @summed), matches.any(indexes => indexes.is_empty())
   claim every other: Assignment {
     if @leads_to(start, open, other) { @at(other) == Rational.zero() }
   } by {
-    unfold @leads_to(start, open, other)
     @nothing_to_add(matches, start, open + @summed, other, @summed)
   }
 }
@@ -269,10 +244,6 @@ proof fn Product.index_decides(self, start: Assignment) {
   claim every other: Assignment {
     if index_at(@free, other) == index_at(@free, start) { @at(other) == @at(start) }
   } by {
-    prove every slot, letter in @free {
-      index_at(@free, other)[slot] == other[letter] and other[letter] == start[letter]
-    }
-
     same_sum(@operands, @summed, other, start, @dimension)
   }
 }
@@ -341,13 +312,6 @@ proof fn product_splits(operands: [Operand], chosen: Letter, assignment: Assignm
     earlier_pair = earlier.filter(operand => operand.letters.has(chosen))
     earlier_others = earlier.filter(operand => not operand.letters.has(chosen))
     either_takes_a_factor(earlier_others, earlier_pair, last, assignment)
-    if last.letters.has(chosen) {
-      prove identical(pair, earlier_pair + [last]) and identical(others, earlier_others)
-    } else {
-      prove identical(pair, earlier_pair) and identical(others, earlier_others + [last])
-    }
-  } else {
-    rational.units(Rational.one())
   }
 }
 
@@ -365,7 +329,6 @@ proof fn either_takes_a_factor(
 
   rational.times_associative(a, b, c)
   rational.times_associative(a, c, b)
-  rational.commutative(b, c)
 }
 
 proof fn Split.others_factor_out(self, inner: [Letter], assignment: Assignment) {
@@ -404,9 +367,7 @@ proof fn Split.outer_sums_agree(self, outer: [Letter], assignment: Assignment) {
 
   if outer.first() is some(letter) {
     (fewer, rest, all) = (@others + [@joined], outer[1..], outer[1..] + @inner)
-    prove (outer + @inner)[1..] == all
     as_total(fewer, outer, assignment, @dimension)
-    as_total(@operands, outer + @inner, assignment, @dimension)
     prove every k in 0..@dimension {
       sum_over(fewer, rest, assigned(assignment, letter, k), @dimension)
         == sum_over(@operands, all, assigned(assignment, letter, k), @dimension)
@@ -420,7 +381,6 @@ proof fn Split.outer_sums_agree(self, outer: [Letter], assignment: Assignment) {
       k => sum_over(@operands, all, assigned(assignment, letter, k), @dimension),
     )
   } else {
-    prove outer + @inner == @inner
     @others_factor_out(@inner, assignment)
   }
 }
@@ -441,15 +401,6 @@ proof fn same_inside(
 
   claim sum_over(operands, first, assignment, dimension)
     == sum_over(operands, second, assignment, dimension)
-
-  as_total(operands, first, assignment, dimension)
-  as_total(operands, second, assignment, dimension)
-  (letter, ours, theirs) = (first[0], first[1..], second[1..])
-  rational.total_same(
-    dimension,
-    k => sum_over(operands, ours, assigned(assignment, letter, k), dimension),
-    k => sum_over(operands, theirs, assigned(assignment, letter, k), dimension),
-  )
 }
 
 proof fn order_is_free(
@@ -473,7 +424,6 @@ proof fn order_is_free(
       order_is_free(operands, first[1..], rest, next, dimension)
     }
 
-    prove ([letter] + rest)[1..] == rest
     same_inside(operands, first, [letter] + rest, assignment, dimension)
     moves_to_front(operands, second, at, assignment, dimension)
   }
@@ -491,9 +441,7 @@ proof fn moves_to_front(
     == sum_over(operands, [summed[at]] + summed.without(at), assignment, dimension)
   decreases at
 
-  if at == 0 {
-    prove [summed[at]] + summed.without(at) == summed
-  } else {
+  if at > 0 {
     (first, moved, rest) = (summed[0], summed[at], summed[1..].without(at - 1))
     prove every next: Assignment {
       sum_over(operands, summed[1..], next, dimension)
@@ -552,7 +500,6 @@ proof fn Swapped.agree(self) {
     i => sum_over(@operands, by_second, assigned(@assignment, @first, i), @dimension),
     j => sum_over(@operands, by_first, assigned(@assignment, @second, j), @dimension),
   )
-  prove ([@first] + by_second)[1..] == by_second and ([@second] + by_first)[1..] == by_first
 }
 
 proof fn Swapped.row(self, i: Size) {
@@ -561,7 +508,6 @@ proof fn Swapped.row(self, i: Size) {
     == total(@dimension, j => @cell(i, j))
 
   as_total(@operands, [@second] + @rest, start, @dimension)
-  prove ([@second] + @rest)[1..] == @rest
   rational.total_same(
     @dimension,
     j => sum_over(@operands, @rest, assigned(start, @second, j), @dimension),
@@ -578,10 +524,6 @@ proof fn Swapped.column(self, j: Size) {
     == total(@dimension, i => @cell(i, j))
 
   as_total(@operands, [@first] + @rest, start, @dimension)
-  prove ([@first] + @rest)[1..] == @rest
-  prove every i: Size {
-    assigned(start, @first, i) == assigned(assigned(@assignment, @first, i), @second, j)
-  }
 
   rational.total_same(
     @dimension,

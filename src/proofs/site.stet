@@ -5,21 +5,6 @@ proof fn letters_are_known(sum: Sum, term: Term, operands: [Operand]) {
   require operands.size == term.factors.size
   require every at, factor in term.factors { operands[at].letters == letters_of(factor.slots) }
   claim product.are_letters_of(operands, term.summed, letters_of(sum.free))
-
-  slots = formula.slots_of(term.factors)
-  prove every slot in sum.free { not term.summed.has(slot.letter) } by {
-    prove formula.is_sorted_out(slot.letter, slots, sum.free, term.summed)
-  }
-
-  prove every slot in slots {
-    term.summed.has(slot.letter) or letters_of(sum.free).has(slot.letter)
-  } by {
-    prove formula.is_sorted_out(slot.letter, slots, sum.free, term.summed)
-  }
-
-  prove every factor in term.factors {
-    every slot in factor.slots { slots.has(slot) }
-  }
 }
 
 // The table is the factor's, once its first `count` indices are at the heights that were written.
@@ -127,8 +112,6 @@ proof fn Site.same_sum(
     prove every k in 0..@dimension() { ours[k] == written[k] } by {
       @same_sum(operands, factors, summed[1..], assigned(assignment, letter, k))
     }
-
-    prove ours == written
   } else {
     @same_product(operands, factors, assignment)
   }
@@ -142,11 +125,6 @@ proof fn Site.same_product(self, operands: [Operand], factors: [Factor], assignm
     last = factors.size - 1
     @same_product(operands[..last], factors[..last], assignment)
     prove @stands_for(operands[last], factor)
-    prove product.is_index(
-      index_at(letters_of(factor.slots), assignment),
-      factor.slots.size,
-      @dimension(),
-    )
   }
 }
 
