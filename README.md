@@ -1,6 +1,6 @@
 # Curvature component file reader
 
-Reads a relativist's tensor files, restores the components that their symmetries leave out, and explains entries that contradict one another. All values are exact fractions, of any size. It replaces the Python reader in legacy/curvfile.py, which lets the last entry win. It calls that reader to compare components, and the old writer to write them back.
+Reads a relativist's tensor files, restores the components that their symmetries leave out, and explains entries that contradict one another. It also contracts tensors with the metric, and checks equations between them. All values are exact fractions, of any size. It replaces the Python reader in legacy/curvfile.py, which lets the last entry win. It calls that reader to compare components, and the old writer to write them back.
 
 ## Running it
 Building needs Python 3.11 or later and a C compiler. Keep the folder main.foreign beside the program.
@@ -8,6 +8,7 @@ Building needs Python 3.11 or later and a C compiler. Keep the folder main.forei
     stet build
     tmp/main check samples/kerr.curv                     # explain any contradictions
     tmp/main expand samples/kerr.curv                    # print the full tables; --nonzero skips zeros
+    tmp/main contract samples/kerr.curv 'R[^c,a,c,b]'    # print a sum; --nonzero skips zeros
     tmp/main compare samples/kerr.curv                   # compare with the old reader
     tmp/main rewrite samples/kerr.curv -o tmp/copy.curv  # write back; without -o, it prints
 
@@ -20,7 +21,31 @@ Building needs Python 3.11 or later and a C compiler. Keep the folder main.forei
       so R[r,t,t,r] = 1/13, by abcd = -bacd on line 23
       but line 29 says R[r,t,t,r] = -1/13
 
-Problems go to standard error. The exit code is 1 for a contradiction or a difference between the readers, 2 for a bad command line or an unreadable or malformed file, and 3 if `rewrite` couldn't write. It's 101 if another command's output was lost, as on a full disk, or if Python crashed, and 141 after a closed pipe.
+Problems go to standard error. The exit code is 1 for a contradiction, an equation that fails, a metric that's unsymmetric or has no inverse, or a difference between the readers. It's 2 for a bad command line, an unreadable or malformed file, or a sum that doesn't fit the file or has no point to be worked at, and 3 if `rewrite` couldn't write. It's 101 if another command's output was lost, as on a full disk, or if Python crashed, and 141 after a closed pipe.
+
+## Sums and equations
+`contract` prints every component of a sum, at each point:
+
+    $ tmp/main contract samples/kerr.curv 'R[a,b,c,d] R[^a,^b,^c,^d]'
+    equator: [] = 16/243
+    north: [] = 39648559104/75418890625
+
+`check` takes any number of equations. They catch typos that conflict with no other entry:
+
+    $ sed 's|-1952/195|1952/195|' samples/kerr.curv > tmp/typo.curv
+    $ tmp/main check tmp/typo.curv samples/kerr.curv --equation 'R[^a,b,a,d] = 0'
+    tmp/typo.curv: equation 1: fails at north: 2 components differ, first at [r,r], where the left is 15616/4225 and the right is 0
+    samples/kerr.curv: no contradictions in 4 tables
+    samples/kerr.curv: equation 1 holds at 2 of 2 points
+
+- **A sum** is terms joined by `+` or `-`, perhaps after a first `-`. A term is a fraction, factors, or a fraction and then factors. Spaces separate all of these, as in `R[^c,a,c,b] - 1/2 S[] g[a,b]`.
+- **A factor** has a letter for each index, and `^` marks an upper one. In a term, a letter appears once and is free, or once upper and once lower and is summed. A result's slots are its free letters, from a to z and then A to Z.
+- **All terms and both sides** have the same free letters at the same heights, but the right side may be just `0`.
+- **Tables hold lower indices,** unless an option such as `--stored 'R[^a,b,c,d]'` says otherwise. That may be given once for each tensor but the metric.
+- **The metric** is `g`, or the tensor that `--metric NAME` names. It's needed only where a factor's height differs from the stored one, and then it has to be symmetric and have an inverse.
+- **A point is skipped,** and named on standard error, if a tensor that's needed has no table there. If any other point fails, that file prints nothing on standard output.
+
+The Kretschmann scalar above takes about 2 seconds at 1,000 Kerr points. `R[a,b,^c,^d] R[c,d,^e,^f] R[e,f,^a,^b]` takes 0.2 seconds at a point of a ten-dimensional sphere.
 
 ## The format
 A file is UTF-8, and describes one spacetime. Its parts come in this order:
@@ -49,7 +74,7 @@ A file is UTF-8, and describes one spacetime. Its parts come in this order:
 A symmetry may be any reordering of the letters, with or without a minus sign. An identity adds and subtracts reorderings. A name can't have a space, a comma or a square bracket.
 
 ## What's proved
-The proofs hold for any rank, dimension, symmetries and entries. They start from the headers and entries that the parser read, and stop before the words that are printed. They rely on the claims of Stet's libraries, and don't show that a run ends, fits in memory or can't panic.
+The proofs hold for any rank, dimension, symmetries and entries. They start from the headers, entries and terms that the parsers read, and stop before the words that are printed. They rely on the claims of Stet's libraries, and don't show that a run ends, fits in memory or can't panic.
 
 **Tables**
 - Every command works from one full table for each table that the parser read, and from no others.
@@ -62,9 +87,17 @@ The proofs hold for any rank, dimension, symmetries and entries. They start from
 - In a conflict's explanation, each component follows from the one above it by the declared symmetry of that step. They lead from the first entry to the second's index, with a different value.
 - An identity is called broken only at an index where its terms don't add up to zero.
 
+**Sums and equations**
+- Every component that's worked out is exactly the sum that was written, as src/meaning.stet defines it: each term's factors, at their heights, multiplied and added up over every coordinate for each summed letter.
+- In an accepted sum, the summed letters are just those that a term has both upper and lower. The rest are free, are the same in every term and on both sides, and are in order.
+- An index is lowered by the metric's table at that point, and raised by its exact inverse. An index that's raised and then lowered, or lowered and then raised, gives back the same table.
+- A metric is called unsymmetric just when it is.
+- An equation is found to hold at a point just when its sides are equal there at every index. `check` prints a file's lines only if each equation held at every point that wasn't skipped.
+- A point is worked only if every needed tensor has a table there, and skipped only if one doesn't. If a needed metric is refused at any point, `contract` prints no component.
+
 **Fractions and letters**
 - A fraction is read as the number that its digits spell, and its own text reads back as the same number.
-- Sums and negatives are exact. Fractions are in lowest terms, and two compare as equal just when they're the same number.
+- Sums, products, negatives and reciprocals are exact. Fractions are in lowest terms, and two compare as equal just when they're the same number.
 - A term such as `-bacd` becomes the swap that its letters spell, with its sign.
 - In a parsed file, no two tensors share a name, and every entry has one declared coordinate for each of its tensor's letters.
 
@@ -75,10 +108,14 @@ The proofs hold for any rank, dimension, symmetries and entries. They start from
 
 ## What's checked on every run
 - A table is refused unless its sum identities hold. That check is proved, as above.
+- A metric's inverse is multiplied by the metric, and the program panics unless that gives the identity. The proofs about inverses rest on that check.
 - `rewrite` reads the old writer's output back, and passes it on only if it has the same headers and components. It's proved that no changed, lost or added table gets through that check, but not that the old writer ever passes it.
 
 ## What's only tested
 - The rest of parsing: which lines are accepted, splitting an equation into terms, looking up coordinates, and that no line is dropped.
+- Splitting a sum into terms, signs and factors, reading `--metric` and `--stored`, deciding whether the metric is needed, and which sums and options are refused.
+- That a metric is said to have no inverse just when it has none.
+- The order of the points, and the count, index and values that are shown when an equation fails. test/contraction.py compares `contract` and `check --equation` with a slow model in Python, on random files and sums, and runs the two large cases above.
 - Wording explanations, and the line numbers in them. src/explain.tests checks each printed step of a conflict against the equation that it cites.
 - That all the conflicts are reported, so that deleting the reported entries leaves none, and that no entry is reported twice. Likewise every broken sum, in a table that has no conflicts.
 - That memory is in proportion to the number of components, however many swaps apart they are.
