@@ -92,7 +92,7 @@ The proofs hold for any rank, dimension, symmetries and entries. They start from
 - In an accepted sum, the summed letters are just those that a term has both upper and lower. The rest are free, are the same in every term and on both sides, and are in order.
 - An index is lowered by the metric's table at that point, and raised by its exact inverse. An index that's raised and then lowered, or lowered and then raised, gives back the same table.
 - A metric is called unsymmetric just when it is.
-- An equation is found to hold at a point just when its sides are equal there at every index. `check` prints a file's lines only if each equation held at every point that wasn't skipped.
+- An equation is found to hold at a point just when its sides are equal there at every index. `check` prints a file's lines only after one check for each equation, and a check passes just when its equation holds, with no metric refused, at every point that isn't skipped.
 - A point is worked only if every needed tensor has a table there, and skipped only if one doesn't. If a needed metric is refused at any point, `contract` prints no component.
 
 **Fractions and letters**
@@ -114,6 +114,7 @@ The proofs hold for any rank, dimension, symmetries and entries. They start from
 ## What's only tested
 - The rest of parsing: which lines are accepted, splitting an equation into terms, looking up coordinates, and that no line is dropped.
 - Splitting a sum into terms, signs and factors, reading `--metric` and `--stored`, deciding whether the metric is needed, and which sums and options are refused.
+- Collecting a sum's factors, and that the commands hand the right sum, file and options to the proved code.
 - That a metric is said to have no inverse just when it has none.
 - The order of the points, and the count, index and values that are shown when an equation fails. test/contraction.py compares `contract` and `check --equation` with a slow model in Python, on random files and sums, and runs the two large cases above.
 - Wording explanations, and the line numbers in them. src/explain.tests checks each printed step of a conflict against the equation that it cites.
