@@ -96,6 +96,7 @@ pub proof fn Metric.moves_back(
   index: Index,
 ) {
   require there != back, slot < index.size, index[slot] < @dimension
+  require index.size <= 1 << 48  // No list in a program is longer.
   claim if @moved(table, slot, there) returns halfway {
     if @moved(halfway, slot, back) returns restored { restored.exact(index) == table.exact(index) }
   }
