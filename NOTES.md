@@ -1,8 +1,9 @@
 # Notes
 
 ## Open questions
-- **Is an option refused if it names a tensor that the file lacks, even when no sum needs it?** We say yes, for `--stored` and `--metric` alike, since a misspelled `--stored` would otherwise change the answer unseen. A file needs no `g` until an index is raised or lowered.
-- **May a minus sign touch what follows it?** Only in a fraction, as in `-1/2 S[]`. A tensor's name may start with `-` or hold `=`, so `-R[a,b]` names the tensor `-R`, and an equation's `=` needs spaces too.
+- **Is ` #` a comment where the old writer puts it in a name or a title?** It writes lines such as `point #1 0 0` and `spacetime Run # 3`, so "any line may end with a comment" clashes with rule 5. We keep rule 5, and keep such names when a comment is added elsewhere, for rule 10. So `tensor # ab` is a tensor named `#`, and not an incomplete line. README.md lists the cases. Two of them may surprise you:
+  - If a file has no tab and no other comment, `spacetime A field  # a note` is all title, and `rewrite` keeps it. A tab before the `#` always starts a comment.
+  - Once a file has another comment, the title `Run #3` stays whole, but `Run # 3` becomes `Run`, and `# 3` is refused. `compare` reports the shorter title.
 
 ## Rules that must always hold
 1. Every expanded table obeys all its declared symmetries and sum identities exactly.
@@ -14,6 +15,7 @@
 7. Every contracted component is exactly the sum that was written, and an index that's raised and then lowered gives back the same table.
 8. I'm told that an equation holds at a point just when its sides are equal there at every index.
 9. Without `--equation`, `--metric` or `--stored`, the answers of `check`, `expand`, `compare` and `rewrite` owe nothing to the metric or to equations.
+10. A comment never changes a component, and never hides or causes a contradiction.
 
 ## Other rules
 - If a file has any contradiction, no command prints, compares, contracts or saves any of its tables.
@@ -31,6 +33,11 @@
 - Values such as `+3`, `0.5` and `1e3`, and headers such as `ba = -ab` and `ab + -ba = 0`, are refused with their line, though the old reader accepts them.
 - A file without its `end` line is refused, and so is a line with a control character other than a tab.
 - There's no limit on sizes, apart from 52 letters for indices. Every component that follows from an entry is held in memory, which is 0.8 GB for a fully antisymmetric tensor of rank 10.
+- A line is read as if its comment weren't there, so one that's incomplete without it is refused, and an explanation cites a symmetry or an identity without it. A control character is refused in a comment too.
+- `compare` gives the old reader the file with its comments, so one that it trips on is a difference.
+- Sums and equations on the command line have no comments.
+- A `--stored` or `--metric` that names a tensor that the file lacks is refused, even when no sum needs it. A file needs no `g` until an index is raised or lowered.
+- In a sum, a minus sign may touch what follows it only in a fraction, as in `-1/2 S[]`. A tensor's name may start with `-` or hold `=`, so `-R[a,b]` names the tensor `-R`, and an equation's `=` needs spaces too.
 - A factor has no spaces inside its brackets, and the letters in a `--stored` are all different.
 - Only a right side that's spelled `0` is let off having the left's free letters.
 - A term whose fraction is 0 still needs its tensors, and the metric if it moves an index.
