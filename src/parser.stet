@@ -1,4 +1,5 @@
 // Reads the text of a component file. README.md describes the format.
+import ./comments
 import ./fraction { Fraction }
 import ./listing { Entry, Identity, Listing, Symmetry, Tensor }
 import ./swap { Component, Swap }
@@ -65,15 +66,16 @@ fn Line.error(self, message: Str) -> Malformed { Malformed { line: @number, mess
 fn Reader.new(text: Str) -> Reader {
   var lines = Deque<Line>()
   all_lines = text.lines()
+  uncommented = comments.remove(all_lines.map(line => line.trim()))
   for position, whole in all_lines {
-    line = Line { number: position + 1, text: whole.trim() }
+    line = Line { number: position + 1, text: uncommented[position].trim() }
     for character in whole.chars {
       if character != '\t' and Int(character) is 0..=0x1f | 0x7f..=0x9f {
         fail line.error("the line has a control character")
       }
     }
 
-    if not line.text.is_empty() and not line.text.starts_with("#") { lines.push_back(line) }
+    if not line.text.is_empty() { lines.push_back(line) }
   }
 
   Reader { lines, last_number: max(all_lines.size, 1) }

@@ -58,6 +58,13 @@ test "an editor's spacing, line endings and byte order mark make no difference" 
   expect parse(edited) == parse(sample)
 }
 
+test "a comment at the end of a line makes no difference" {
+  var lines = sample.lines().map(line => "{line}")
+  lines[each(0..lines.size)].add(each(" #", "\t#x", "  # [t,θ] = 1 # end", " ## at p", " #θ\t- ba"))
+  if lines[1].has('#') or lines[2].has('#') { return }  // These two lines have no comments yet.
+  expect parse(lines.join("\n")) == parse(sample)
+}
+
 test "a file that's cut short anywhere is refused" {
   expect parse(sample.first_bytes(each(0..sample.size))) fails Malformed { .. }
 }
@@ -85,6 +92,15 @@ table Mistake     | from: Str      | to: Str            | line: Int | message: S
   unknown_index   | "θ,t"          | "x,t"              | 11        | "no coordinate is named `x`"
   no_equals       | "] = -"        | "] -"              | 11        | "expected an entry"
   over_zero       | "2/4"          | "2/0"              | 11        | "isn't an exact fraction"
+  touching_mark   | "2/4"          | "2/4#checked"      | 11        | "`-2/4#checked` isn't"
+  hidden_value    | "-2/4"         | "# -2/4"           | 11        | "`` isn't an exact fraction"
+  hidden_position | "0 1/2"        | "0 # 1/2"          | 4         | "a name and 2 values"
+  hidden_name     | "tensor F"     | "tensor  # F"      | 7         | "a name and index letters"
+  hidden_swap     | "= -ba"        | "= # -ba"          | 8         | "a term is missing"
+  hidden_zero     | "= 0"          | "# = 0"            | 9         | "ends with `= 0`"
+  hidden_point    | "at p"         | "at # p"           | 10        | "no point is named"
+  hidden_end      | "3\nend"       | "3 # end"          | 14        | "stops before `end`"
+  comment_escape  | "2/4"          | "2/4 # \u{1b}[2J"  | 11        | "control character"
   same_tensor     | "tensor R"     | "tensor F"         | 12        | "F is declared twice"
   late_symmetry   | "tensor R"     | "symmetry ab = ba" | 12        | "doesn't belong here"
   same_table      | "tensor R"     | ""                 | 13        | "already has a table at p"
