@@ -1,15 +1,47 @@
 // Finds the comments in a component file. The old writer lets a name start with `#`, and a title
 // hold one anywhere, so not every `#` after a space is a comment. README.md lists the cases.
+import ./listing
 
 // Takes a file's trimmed lines, and returns each without its comment.
 pub fn remove(lines: [Str]) -> List<Str> {
+  is_edited = lines.any(shows_editing)
+  dimension = lines.first_where(line => line.words().first() == "point").map(count_values)
   lines.map(line => {
-    if line.starts_with("spacetime ") or line.starts_with("coordinates ") {
+    if line.starts_with("spacetime ") {
       line
+    } else if line.starts_with("coordinates ") {
+      coordinates_part(line, dimension, is_edited)
     } else {
       before_comment(line)
     }
   })
+}
+
+// The old writer writes no tab and no comment.
+fn shows_editing(line: Str) -> Bool {
+  may_hold_marks = line.starts_with("spacetime ") or line.starts_with("coordinates ")
+  line.has('\t') or (not may_hold_marks and before_comment(line).size < line.size)
+}
+
+fn count_values(point: Str) -> Int { before_comment(point).words().count() - 2 }
+
+// A point has a value for each coordinate, which shows where the names end. If there's no point,
+// they go to the end of the line, unless the old writer can't have written the file.
+fn coordinates_part(line: Str, dimension: Int?, is_edited: Bool) -> Str {
+  words = line.words().list()
+  count = dimension else words.size - 1
+  if count < 1 or count >= words.size or (dimension is none and is_edited) {
+    return before_comment(line)
+  }
+
+  names = words[1..count + 1]
+  written = "coordinates {names.join(" ")}"
+  kept = line[..comment_start(line, written.size)]
+  if kept.trim() == written and are_names(names) { kept } else { before_comment(line) }
+}
+
+fn are_names(words: [Str]) -> Bool {
+  words.all(listing.is_name) and Set.of(words).size == words.size
 }
 
 fn before_comment(line: Str) -> Str {

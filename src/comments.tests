@@ -11,3 +11,22 @@ test "but only where the old writer would put it" {
   expect uncommented(keyword + each("  #1", "\t#1", " \t#1")) == keyword
   expect uncommented("end #1\n[t, #x] = 1\n[t,#x] = 1") == "end\n[t,\n[t,#x] = 1"
 }
+
+test "the first point's values show where the coordinates end" {
+  line = "coordinates {each("t x", "t #x", "# x", "#t #", "coordinates #")}"
+  comment = each("", " # a note", " #y", "  # t, x", "\t#")
+  expect uncommented("{line}{comment}\n\npoint #1 0 0{each("", " # 0")}")
+    == "{line}\n\npoint #1 0 0"
+}
+
+test "a comment doesn't make up for a missing coordinate where the old writer can't have put it" {
+  comment = each("  #x", "\t#x", " # two words", " #x,", " #x y")
+  expect uncommented("coordinates t{comment}\npoint p 0 0") == "coordinates t\npoint p 0 0"
+}
+
+test "with no point, the coordinates have a comment unless the old writer could have written them" {
+  expect uncommented("coordinates t # x\nend") == "coordinates t # x\nend"
+  expect uncommented("coordinates t # x\nend # a note") == "coordinates t\nend"
+  expect uncommented("coordinates t{each("  # x", "\t# x", " # x, y", " # only t")}")
+    == "coordinates t"
+}

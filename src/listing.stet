@@ -59,6 +59,8 @@ pub fn components(entries: [Entry]) -> List<Component> {
   entries.map(entry => entry.component)
 }
 
+pub fn is_name(word: Str) -> Bool { not word.bytes.any(byte => byte is '[' | ']' | ',') }
+
 // Names a component, as in "Riemann[t,r,t,r]".
 pub fn label(tensor: Str, index: [Size], coordinates: [Text]) -> Text {
   "{tensor}[{index.map(number => coordinates[number]).join(",")}]"

@@ -1,7 +1,7 @@
 // Reads the text of a component file. README.md describes the format.
 import ./comments
 import ./fraction { Fraction }
-import ./listing { Entry, Identity, Listing, Symmetry, Tensor }
+import ./listing { Entry, Identity, Listing, Symmetry, Tensor, is_name }
 import ./swap { Component, Swap }
 
 pub data Malformed { line: Int, message: Text }
@@ -165,7 +165,7 @@ fn Reader.entries(edit self, coordinates: Coordinates, rank: Size) -> List<Entry
 }
 
 fn parse_name(line: Line, word: Str) -> Text {
-  if word.bytes.any(byte => byte is '[' | ']' | ',') {
+  if not is_name(word) {
     fail line.error("a name can't have a comma or a square bracket, as `{word}` does")
   }
 

@@ -61,7 +61,7 @@ test "an editor's spacing, line endings and byte order mark make no difference" 
 test "a comment at the end of a line makes no difference" {
   var lines = sample.lines().map(line => "{line}")
   lines[each(0..lines.size)].add(each(" #", "\t#x", "  # [t,θ] = 1 # end", " ## at p", " #θ\t- ba"))
-  if lines[1].has('#') or lines[2].has('#') { return }  // These two lines have no comments yet.
+  if lines[1].has('#') { return }  // The title has no comment yet.
   expect parse(lines.join("\n")) == parse(sample)
 }
 
@@ -94,6 +94,7 @@ table Mistake     | from: Str      | to: Str            | line: Int | message: S
   over_zero       | "2/4"          | "2/0"              | 11        | "isn't an exact fraction"
   touching_mark   | "2/4"          | "2/4#checked"      | 11        | "`-2/4#checked` isn't"
   hidden_value    | "-2/4"         | "# -2/4"           | 11        | "`` isn't an exact fraction"
+  hidden_names    | "t θ"          | "# t θ"            | 3         | "at least one"
   hidden_position | "0 1/2"        | "0 # 1/2"          | 4         | "a name and 2 values"
   hidden_name     | "tensor F"     | "tensor  # F"      | 7         | "a name and index letters"
   hidden_swap     | "= -ba"        | "= # -ba"          | 8         | "a term is missing"
