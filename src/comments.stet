@@ -4,23 +4,35 @@ import ./listing
 
 // Takes a file's trimmed lines, and returns each without its comment.
 pub fn remove(lines: [Str]) -> List<Str> {
-  is_edited = lines.any(shows_editing)
   dimension = lines.first_where(line => line.words().first() == "point").map(count_values)
-  lines.map(line => {
-    if line.starts_with("spacetime ") {
-      line
-    } else if line.starts_with("coordinates ") {
-      coordinates_part(line, dimension, is_edited)
-    } else {
-      before_comment(line)
-    }
-  })
+
+  // The old writer writes no tab and no comment.
+  is_edited =
+    lines.any(line => line.has('\t') or kept_part(line, dimension, is_edited: false) != line)
+  lines.map(line => kept_part(line, dimension, is_edited))
 }
 
-// The old writer writes no tab and no comment.
-fn shows_editing(line: Str) -> Bool {
-  may_hold_marks = line.starts_with("spacetime ") or line.starts_with("coordinates ")
-  line.has('\t') or (not may_hold_marks and before_comment(line).size < line.size)
+fn kept_part(line: Str, dimension: Int?, is_edited: Bool) -> Str {
+  if line.starts_with("spacetime ") {
+    if is_edited { edited_title_part(line) } else { line }
+  } else if line.starts_with("coordinates ") {
+    coordinates_part(line, dimension, is_edited)
+  } else {
+    before_comment(line)
+  }
+}
+
+// A title such as "Run #3" shouldn't lose its end just because another line was given a comment.
+fn edited_title_part(line: Str) -> Str {
+  var end = comment_start(line, 0)
+  while 2 <= end < line.size - 1
+      and line[end - 1] == ' '
+      and not line[end - 2].is_space()
+      and not line[end + 1].is_space() {
+    end = comment_start(line, end + 1)
+  }
+
+  line[..end]
 }
 
 fn count_values(point: Str) -> Int { before_comment(point).words().count() - 2 }

@@ -30,3 +30,22 @@ test "with no point, the coordinates have a comment unless the old writer could 
   expect uncommented("coordinates t{each("  # x", "\t# x", " # x, y", " # only t")}")
     == "coordinates t"
 }
+
+test "a title that the old writer could have written is kept whole" {
+  text =
+    "spacetime {each("Run # 3", "Run  # 3", "Run #", "# 3", "#")}\ncoordinates #t\npoint #1 0\nend"
+  expect uncommented(text) == text
+}
+
+test "a tab or any other comment shows that the title has a comment" {
+  rest = each("# a note", "end # a note", "end\tnow", "coordinates t # x\npoint p 0")
+  expect uncommented("spacetime Run{each(" # 3", "  #3", " #")}\n{rest}").lines()[0]
+    == "spacetime Run"
+  expect uncommented("spacetime Run\t#3\nend") == "spacetime Run\nend"
+}
+
+test "a comment takes no word such as #3 from a title" {
+  line = "spacetime {each("Run #3", "#3", "Run #3 of #θ")}"
+  expect uncommented("{line}{each("", " # a note #4", "  #4", "\t#4")}\nend # a note")
+    == "{line}\nend"
+}

@@ -541,3 +541,31 @@ test "a sum or an equation has no comments" with scenarios {
     expect result.exit_code == 2 and result.stdout == ""
   })
 }
+
+const marked = """
+  curvature-components 1
+  spacetime Run #3  # of 4
+  coordinates t #x #
+  point #1 0 0 0
+
+  tensor # ab
+  symmetry ab = -ba
+  at #1
+    [t,#x] = 1
+
+  end
+
+  """
+
+test "the old writer's file is reproduced, though its title and names have `#` after a space"
+    with scenarios {
+  with_tool(() => {
+    write_file("marked", marked)
+    expect run_command("rewrite marked") == CommandResult { stdout: marked }
+    expect run_command("compare marked")
+      == CommandResult { stdout: "marked: both readers agree on every component (2 nonzero)\n" }
+
+    write_file("marked", marked.replace("\n", "  # a note\n"))
+    expect run_command("rewrite marked") == CommandResult { stdout: marked.replace("  # of 4", "") }
+  })
+}

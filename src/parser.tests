@@ -60,9 +60,18 @@ test "an editor's spacing, line endings and byte order mark make no difference" 
 
 test "a comment at the end of a line makes no difference" {
   var lines = sample.lines().map(line => "{line}")
-  lines[each(0..lines.size)].add(each(" #", "\t#x", "  # [t,θ] = 1 # end", " ## at p", " #θ\t- ba"))
-  if lines[1].has('#') { return }  // The title has no comment yet.
-  expect parse(lines.join("\n")) == parse(sample)
+  at = each(0..lines.size)
+  comment = each(" #", "\t#x", "  # [t,θ] = 1 # end", " ## at p", " #θ\t- ba")
+  lines[at].add(comment)
+
+  // As the old writer might have meant it, this one is a part of the title.
+  title = if at == 1 and comment.starts_with(" #") and comment.size > 2 {
+    "A  cone{comment}"
+  } else {
+    "A  cone"
+  }
+
+  expect parse(lines.join("\n")) == Listing { ..parse(sample), title }
 }
 
 test "a file that's cut short anywhere is refused" {
@@ -94,6 +103,7 @@ table Mistake     | from: Str      | to: Str            | line: Int | message: S
   over_zero       | "2/4"          | "2/0"              | 11        | "isn't an exact fraction"
   touching_mark   | "2/4"          | "2/4#checked"      | 11        | "`-2/4#checked` isn't"
   hidden_value    | "-2/4"         | "# -2/4"           | 11        | "`` isn't an exact fraction"
+  hidden_title    | "A  cone"      | "# A cone"         | 2         | "needs a title"
   hidden_names    | "t θ"          | "# t θ"            | 3         | "at least one"
   hidden_position | "0 1/2"        | "0 # 1/2"          | 4         | "a name and 2 values"
   hidden_name     | "tensor F"     | "tensor  # F"      | 7         | "a name and index letters"
