@@ -233,7 +233,9 @@ fn parse_entry(line: Line, coordinates: Coordinates, rank: Size) -> Entry {
   value =
     after?.trim().strip_prefix("=") else fail line.error("expected an entry, as in `[t,r] = -2/27`")
 
-  names = if inside.is_blank() { [] } else { inside.split(',').map(name => name.trim()) }
+  // A coordinate's name may look blank, as a no-break space does.
+  has_no_index = inside.is_blank() and not coordinates.has(inside.trim())
+  names = if has_no_index { [] } else { inside.split(',').map(name => name.trim()) }
   if names.size != rank {
     fail line.error("expected {rank.with_noun("index", "indices")}, but found {names.size}")
   }

@@ -74,6 +74,11 @@ test "a comment at the end of a line makes no difference" {
   expect parse(lines.join("\n")) == Listing { ..parse(sample), title }
 }
 
+test "a vector's index may be a coordinate whose name looks blank" {
+  vector = sample.replace("tensor R", "tensor v a").replace("[]", "[θ]").replace("θ", "\u{a0}")
+  expect parse(vector).tensors[1].entries["p"][0].component.index == [1]
+}
+
 test "a file that's cut short anywhere is refused" {
   expect parse(sample.first_bytes(each(0..sample.size))) fails Malformed { .. }
 }
