@@ -19,11 +19,20 @@ from curvfile import Spacetime, Tensor, dumps
 sys.set_int_max_str_digits(0)
 
 # The writer allows all of these, though they look like keywords, comments, spaces or line breaks.
-NAMES = ["t", "θ", "0", "-1", "at", "end", "tensor", "#", "=", "a=b", "\u00a0", "x\u2028y", "\ufeff", "\u202e"]
+NAMES = ["t", "θ", "0", "-1", "at", "end", "tensor", "#", "#1", "=", "a=b", "\u00a0", "x\u2028y", "\ufeff", "\u202e"]
+
+COMMENTS = ["", " #", "\t#", " #x", " # end", "  # [t,t] = 1 # was -1", " # - ba = 0", " ## at #1\tθ"]
 
 
 def run(*command):
     return subprocess.run([os.environ["PROGRAM"], *command, "in.curv"], stdout=subprocess.PIPE, check=True).stdout
+
+
+def outcomes(lines):
+    Path("in.curv").write_bytes("\n".join(lines).encode())
+    commands = [[os.environ["PROGRAM"], command, "in.curv"] for command in ("expand", "rewrite")]
+    results = [subprocess.run(command, capture_output=True) for command in commands]
+    return [(result.returncode, result.stdout, result.stderr) for result in results]
 
 
 def full_listing(spacetime, with_zeros=True):
@@ -97,6 +106,30 @@ class RoundTrip(unittest.TestCase):
         for seed in range(100):
             with self.subTest(seed=seed):
                 self.check(random_spacetime(random.Random(seed)))
+
+    def test_comments_change_no_answer(self):
+        exit_codes = set()
+        for seed in range(40):
+            rng = random.Random(seed)
+            spacetime = random_spacetime(rng)
+            spacetime.title = "Run #3"
+            spacetime.points.setdefault("p", [0] * len(spacetime.coordinates))
+            lines = dumps(spacetime).split("\n")
+
+            # Half of the files repeat an entry with another value, which is a contradiction.
+            entries = [at for at, line in enumerate(lines) if line.startswith("  [")]
+            if entries and seed % 2:
+                at = rng.choice(entries)
+                lines.insert(at, lines[at] + "1")
+
+            # After a title, " #x" would be one more word of it.
+            commented = [line + rng.choice(COMMENTS) for line in lines]
+            commented[0], commented[1] = lines[0] + " # the version", lines[1] + " # the title"
+            with self.subTest(seed=seed):
+                expected = outcomes(lines)
+                self.assertEqual(outcomes(commented), expected)
+                exit_codes.update(code for code, _, _ in expected)
+        self.assertEqual(exit_codes, {0, 1})
 
     def test_ten_thousand_digits(self):
         value = Fraction(10**10_000 + 1, 3**20_000)
