@@ -2,8 +2,32 @@
 // hold one anywhere, so not every `#` after a space is a comment. README.md lists the cases.
 import ./listing
 
+spec fn is_mark(line: [u8], at: Int) -> Bool {
+  0 <= at < line.size and line[at] == '#' and (at == 0 or line[at - 1] is ' ' | '\t')
+}
+
+spec fn loses_only_a_comment(line: [u8], kept: [u8]) -> Bool {
+  line.starts_with(kept) and (kept.size == line.size or is_mark(line, kept.size))
+}
+
+spec fn has_no_comment(line: [u8]) -> Bool {
+  every at in 0..line.size { not is_mark(line, at) }
+}
+
+spec fn may_hold_marks(line: [u8]) -> Bool {
+  line.starts_with("spacetime ")
+    or line.starts_with("coordinates ")
+    or line.starts_with("point ")
+    or line.starts_with("tensor ")
+    or line.starts_with("at ")
+}
+
 // Takes a file's trimmed lines, and returns each without its comment.
 pub fn remove(lines: [Str]) -> List<Str> {
+  claim result.size == lines.size
+  claim every at, line in lines { loses_only_a_comment(line, result[at]) }
+  claim every at, line in lines { may_hold_marks(line) or has_no_comment(result[at]) }
+
   dimension = lines.first_where(line => line.words().first() == "point").map(count_values)
 
   // The old writer writes no tab and no comment.
@@ -13,6 +37,9 @@ pub fn remove(lines: [Str]) -> List<Str> {
 }
 
 fn kept_part(line: Str, dimension: Int?, is_edited: Bool) -> Str {
+  claim loses_only_a_comment(line, result)
+  claim may_hold_marks(line) or has_no_comment(result)
+
   if line.starts_with("spacetime ") {
     if is_edited { edited_title_part(line) } else { line }
   } else if line.starts_with("coordinates ") {
@@ -24,11 +51,15 @@ fn kept_part(line: Str, dimension: Int?, is_edited: Bool) -> Str {
 
 // A title such as "Run #3" shouldn't lose its end just because another line was given a comment.
 fn edited_title_part(line: Str) -> Str {
+  claim loses_only_a_comment(line, result)
+
   var end = comment_start(line, 0)
   while 2 <= end < line.size - 1
       and line[end - 1] == ' '
       and not line[end - 2].is_space()
       and not line[end + 1].is_space() {
+    invariant end == line.size or is_mark(line, end)
+
     end = comment_start(line, end + 1)
   }
 
@@ -40,6 +71,8 @@ fn count_values(point: Str) -> Int { before_comment(point).words().count() - 2 }
 // A point has a value for each coordinate, which shows where the names end. If there's no point,
 // they go to the end of the line, unless the old writer can't have written the file.
 fn coordinates_part(line: Str, dimension: Int?, is_edited: Bool) -> Str {
+  claim loses_only_a_comment(line, result)
+
   words = line.words().list()
   count = dimension else words.size - 1
   if count < 1 or count >= words.size or (dimension is none and is_edited) {
