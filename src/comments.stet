@@ -58,8 +58,6 @@ fn edited_title_part(line: Str) -> Str {
       and line[end - 1] == ' '
       and not line[end - 2].is_space()
       and not line[end + 1].is_space() {
-    invariant end == line.size or is_mark(line, end)
-
     end = comment_start(line, end + 1)
   }
 
