@@ -63,7 +63,7 @@ A file is UTF-8, and describes one spacetime. Its parts come in this order:
     identity abcd + acdb + adbc = 0
     # It has a table for each point where it was sampled. What no entry leads to is zero.
     at north
-      [x,phi,x,phi] = 4
+      [x,phi,x,phi] = 4  # checked by hand
 
     tensor RicciScalar
     at north
@@ -73,8 +73,16 @@ A file is UTF-8, and describes one spacetime. Its parts come in this order:
 
 A symmetry may be any reordering of the letters, with or without a minus sign. An identity adds and subtracts reorderings. A name can't have a space, a comma or a square bracket.
 
+A comment has a line of its own, or ends any line. There it's a space or a tab, then `#`, then any text. A `#` that touches what's before it starts no comment, so `= 4#checked` is refused. `rewrite` drops all comments. The old reader knows only those that have their own line, so `compare` reports any other that it trips on.
+
+The old writer allows `#` in names and titles, and its files are still read as it meant them. So a `#` after a space starts no comment in these places, though one after a tab always does:
+- **A point's or a tensor's name,** one space after `point`, `tensor` or `at`, as in `point #1 0 0`.
+- **A coordinate's name,** as in `coordinates t #x`, if single spaces separate the names and the first point has a value for each.
+- **A word such as `#3` in the title,** after a single space, as in `spacetime Run #3`.
+- **Anywhere in the title, if the file has no tab and no other comment.** That goes for the coordinates too, if the file has no point and they're valid names with single spaces.
+
 ## What's proved
-The proofs hold for any rank, dimension, symmetries and entries. They start from the headers, entries and terms that the parsers read, and stop before the words that are printed. They rely on the claims of Stet's libraries, and don't show that a run ends, fits in memory or can't panic.
+The proofs hold for any rank, dimension, symmetries and entries. Apart from those on comments, they start from the headers, entries and terms that the parsers read, and stop before the words that are printed. They rely on the claims of Stet's libraries, and don't show that a run ends, fits in memory or can't panic.
 
 **Tables**
 - Every command works from one full table for each table that the parser read, and from no others.
@@ -101,6 +109,10 @@ The proofs hold for any rank, dimension, symmetries and entries. They start from
 - A term such as `-bacd` becomes the swap that its letters spell, with its sign.
 - In a parsed file, no two tensors share a name, and every entry has one declared coordinate for each of its tensor's letters.
 
+**Comments**
+- Removing comments keeps every line in its place, and takes from it only an ending that starts with `#`, at the line's start or after a space or a tab.
+- Entries, symmetries and identities lose all of their comments.
+
 **The old Python code**
 - The form in which `compare` and `rewrite` hold a file has its title, its coordinates and every point, header, table and nonzero component, and nothing else.
 - `compare` says that the readers agree only if that equals the old reader's answer for the same text. The comparison finds no differences exactly when they're equal.
@@ -113,6 +125,7 @@ The proofs hold for any rank, dimension, symmetries and entries. They start from
 
 ## What's only tested
 - The rest of parsing: which lines are accepted, splitting an equation into terms, looking up coordinates, and that no line is dropped.
+- Telling a comment from a `#` in a name or a title, and that the parser reads just what's left of each line. So it's only tested that a comment never changes a component, or hides or causes a contradiction. test/round_trip.py adds comments to random files, with and without contradictions, and expects the same output.
 - Splitting a sum into terms, signs and factors, reading `--metric` and `--stored`, deciding whether the metric is needed, and which sums and options are refused.
 - Collecting a sum's factors, and that the commands hand the right sum, file and options to the proved code.
 - That a metric is said to have no inverse just when it has none.
