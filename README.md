@@ -82,7 +82,7 @@ The old writer allows `#` in names and titles, and its files are still read as i
 - **Anywhere in the title, if the file has no tab and no other comment.** That goes for the coordinates too, if the file has no point and they're valid names with single spaces.
 
 ## What's proved
-The proofs hold for any rank, dimension, symmetries and entries. Apart from those on comments, they start from the headers, entries and terms that the parsers read, and stop before the words that are printed. They rely on the claims of Stet's libraries, and don't show that a run ends, fits in memory or can't panic.
+The proofs hold for any rank, dimension, symmetries and entries. Most start from the headers, entries and terms that were read, and all stop before the words that are printed. They rely on the claims of Stet's libraries, and don't show that a run ends, fits in memory or can't panic.
 
 **Tables**
 - Every command works from one full table for each table that the parser read, and from no others.
@@ -92,16 +92,20 @@ The proofs hold for any rank, dimension, symmetries and entries. Apart from thos
 
 **Contradictions**
 - A file is called contradictory only if one of its tables can't meet those rules, and then at least one contradiction is found.
-- In a conflict's explanation, each component follows from the one above it by the declared symmetry of that step. They lead from the first entry to the second's index, with a different value.
+- Each step of a conflict's explanation follows from the one before by a declared symmetry. The steps lead from the first entry to the second's index, and give a different value there.
 - An identity is called broken only at an index where its terms don't add up to zero.
 
 **Sums and equations**
 - Every component that's worked out is exactly the sum that was written, as src/meaning.stet defines it: each term's factors, at their heights, multiplied and added up over every coordinate for each summed letter.
 - In an accepted sum, the summed letters are just those that a term has both upper and lower. The rest are free, are the same in every term and on both sides, and are in order.
 - An index is lowered by the metric's table at that point, and raised by its exact inverse. An index that's raised and then lowered, or lowered and then raised, gives back the same table.
-- A metric is called unsymmetric just when it is.
-- An equation is found to hold at a point just when its sides are equal there at every index. `check` prints a file's lines only after one check for each equation, and a check passes just when its equation holds, with no metric refused, at every point that isn't skipped.
-- A point is worked only if every needed tensor has a table there, and skipped only if one doesn't. If a needed metric is refused at any point, `contract` prints no component.
+- The test of a metric's symmetry fails just when the metric is unsymmetric.
+- An equation is found to hold at a point just when its sides are equal there at every index.
+- An equation passes just when it holds at every point that's worked, and no metric was refused. `check` says that a file is sound only if none of its equations failed.
+- A point is worked only if every needed tensor has a table there, and skipped only if one doesn't.
+- If the metric is refused at any point, `contract` prints no component.
+
+The points that are worked, skipped or refused add up to the number in the file. That none is left out or taken twice is only tested.
 
 **Fractions and letters**
 - A fraction is read as the number that its digits spell, and its own text reads back as the same number.
@@ -114,9 +118,9 @@ The proofs hold for any rank, dimension, symmetries and entries. Apart from thos
 - Entries, symmetries and identities lose all of their comments.
 
 **The old Python code**
-- The form in which `compare` and `rewrite` hold a file has its title, its coordinates and every point, header, table and nonzero component, and nothing else.
-- `compare` says that the readers agree only if that equals the old reader's answer for the same text. The comparison finds no differences exactly when they're equal.
-- The text that `rewrite` hands over to be saved is the one that passed its read-back, and it has first checked that `--out` isn't its input.
+- `compare` and `rewrite` work from a copy of what was read. It has the title, the coordinates and every point, header, table and nonzero component, and nothing else.
+- `compare` says that the readers agree only if that copy equals the old reader's answer for the same text. The comparison finds no differences exactly when they're equal.
+- `rewrite` saves only the text that it has read back and checked, as below, and only after checking that `--out` isn't its input.
 
 ## What's checked on every run
 - A table is refused unless its sum identities hold. That check is proved, as above.
@@ -124,11 +128,11 @@ The proofs hold for any rank, dimension, symmetries and entries. Apart from thos
 - `rewrite` reads the old writer's output back, and passes it on only if it has the same headers and components. It's proved that no changed, lost or added table gets through that check, but not that the old writer ever passes it.
 
 ## What's only tested
-- The rest of parsing: which lines are accepted, splitting an equation into terms, looking up coordinates, and that no line is dropped.
+- The rest of parsing: which lines are accepted, splitting a symmetry or an identity into terms, looking up coordinates, and that no line is dropped.
 - Telling a comment from a `#` in a name or a title, and that the parser reads just what's left of each line. So it's only tested that a comment never changes a component, or hides or causes a contradiction. test/round_trip.py adds comments to random files, with and without contradictions, and expects the same output.
-- Splitting a sum into terms, signs and factors, reading `--metric` and `--stored`, deciding whether the metric is needed, and which sums and options are refused.
+- Splitting a sum into terms, signs and factors, reading `--metric` and `--stored`, looking up an index's stored height, deciding whether the metric is needed, and which sums and options are refused.
 - Collecting a sum's factors, and that the commands hand the right sum, file and options to the proved code.
-- That a metric is said to have no inverse just when it has none.
+- That a metric is refused only if it's needed and is unsymmetric or has no inverse, and that the right reason and point are named.
 - The order of the points, and the count, index and values that are shown when an equation fails. test/contraction.py compares `contract` and `check --equation` with a slow model in Python, on random files and sums, and runs the two large cases above.
 - Wording explanations, and the line numbers in them. src/explain.tests checks each printed step of a conflict against the equation that it cites.
 - That all the conflicts are reported, so that deleting the reported entries leaves none, and that no entry is reported twice. Likewise every broken sum, in a table that has no conflicts.
