@@ -38,3 +38,62 @@ README.md or NOTES.md allows each of these, and I saw each happen.
 
 ### What's called proved
 README.md said more than is proved about points and metrics, and is corrected in the next commit. In a scratch copy, I made `site.survey` work the first good point in place of every later one, and call every refused metric unsymmetric. Its claims were still proved, though the tests failed. The committed code has neither fault.
+
+## 2027-01-08, second review, at 4c92a23
+I found two kinds of sum that take minutes where seconds would do, and a sound file that `rewrite` can't write. I found no wrong value, missed contradiction, lost data or panic. The code hasn't changed since the review above, so its two bugs are still open.
+
+### Bugs
+The first two use this 2 KB file. It has one point in nine dimensions, with a flat metric, a Kerr–Schild metric `g`, a five-form `F` and the Levi-Civita tensor `eps`. `check` reads it in 0.5 s.
+
+    python3 - > tmp/nine.curv <<'END'
+    n, k = range(9), [4, 1, 1, 1, 1, 1, 1, 1, 3]
+    print("curvature-components 1\nspacetime Nine\ncoordinates", *n, "\npoint p", *n)
+    for name, m in ("flat", 0), ("g", 1):
+        print(f"tensor {name} ab\nat p")
+        for a in n:
+            for b in n: print(f"[{a},{b}] =", (a == b) * (1 if a else -1) + m * k[a] * k[b])
+    for name, s in ("F", "abcde"), ("eps", "abcdefghi"):
+        print(f"tensor {name} {s}\nsymmetry {s} = -ba{s[2:]}\nsymmetry {s} = {s[1:]}a")
+        print(f"at p\n{list(n[:len(s)])} = 1")
+    print("end")
+    END
+
+1. **A Hodge dual takes minutes and gigabytes if the upper indices are written on `eps`.**
+
+       tmp/main contract tmp/nine.curv --nonzero '1/120 eps[a,b,c,d,^e,^f,^g,^h,^i] F[e,f,g,h,i]'
+
+   - Right: 504 lines, in seconds. The equal sum `1/120 eps[a,b,c,d,e,f,g,h,i] F[^e,^f,^g,^h,^i]` prints them in 1.5 s and 0.2 GB. Both spellings are usual, and README.md doesn't say that the choice matters.
+   - Seen: the same lines, after 153 s and 6.6 GB.
+   - In ten dimensions, where supergravity's five-form is checked against its dual, the quick spelling took 16 s and 2 GB. I stopped the slow one at 9 GB, after 52 s with no output.
+
+2. **Two Levi-Civita tensors with free indices take six minutes to contract, even with a flat metric.**
+
+       tmp/main contract tmp/nine.curv --nonzero --metric flat 'eps[a,b,c,d,e,f,g,h,i] eps[^j,^k,^l,^m,^e,^f,^g,^h,^i]'
+
+   - Right: 72,576 lines, a multiple of the generalized Kronecker delta, in seconds. A short Python script with the old reader and exact fractions wrote them in 29 s, and the program sums over all nine letters in 4 s.
+   - Seen: the same lines, after 377 s. In eight dimensions, it takes 19 s.
+
+3. **`rewrite` fails if the title has a tab inside it.** No `#` is involved.
+
+       sed '2s/, /,\t/' samples/kerr.curv > tmp/c.curv
+       tmp/main rewrite tmp/c.curv
+
+   - Right: the file in the old writer's layout, as NOTES.md promises for an edited file, or at least a refusal that names the line and the tab. Tabs are allowed, `check` passes the file, and `compare` says that both readers agree.
+   - Seen: `the old writer failed: ValueError: bad title`, with exit code 3. Nothing is lost.
+
+### More known gaps, for the owner to decide
+NOTES.md allows both of these, and I saw both happen.
+- **Forgetting `--stored` gives a wrong number with no warning.** With Kerr's `R` stored as `R[^a,b,c,d]`, the Kretschmann scalar at `equator` is printed as 1876913/13305708 in place of 16/243. A file can't record its heights, and `check` applies one `--stored` to all its files. So given that file and the sample together, it fails the vacuum equation for one of them, with the option or without it.
+- **One tensor of high rank makes the rest of its file unusable.** With `eps` in eleven dimensions, a file of 379 bytes had taken 9 GB and 68 s when I stopped it, though the sum was only `g[^a,a]`. In ten dimensions, `check` took 3.5 s, but `rewrite` took 120 s and over 3 GB.
+
+### What I tried
+Apart from the above, all of these behaved.
+- 1,500 random files of up to seven dimensions and five points, mixing sound, singular, unsymmetric and missing metrics, with tables out of order. A separate model agreed on each exit code, reason and point, and on a failed equation's count, first index and values.
+- 1,500 random identities against a model. Each explanation had the right terms, signs, line numbers and total, and no broken sum was missed.
+- 200,000 fractions made to strain cancelling, such as Fibonacci pairs and numbers beside 2^62, 2^64 and 2^128. Sums, products and reciprocals matched Python's, and none hung.
+- Every allowed Unicode character as a point's name, through `rewrite`. Also ASCII punctuation, odd spaces and direction marks in titles and all kinds of name, through `rewrite`, `compare`, `contract` and `--stored`.
+- About 40 odd commands: malformed sums, repeated, misplaced and empty options, bad files among good ones, and `--out` paths that can't be written.
+- 100 pairs of `rewrite` runs saving to one file at once, with one run sent a kill in half of them. The file was always whole and kept its mode, and nothing was left beside it.
+- 100,000 tensors, 200,000 conflicting entries, a broken identity in a table of 160,000 entries, 1,000 coordinates, 2,000 equations, a term with all 52 letters, and `compare` on 5,000 files of which the old reader refuses half. Each took under 5 s.
+
+I didn't go through what README.md calls proved, since the issue left that out.
