@@ -569,3 +569,41 @@ test "the old writer's file is reproduced, though its title and names have `#` a
     expect run_command("rewrite marked") == CommandResult { stdout: marked.replace("  # of 4", "") }
   })
 }
+
+const plain_field = "{plain_header}  [t,x] = 3\n\nend\n"
+
+test "a title stays whole when another line has a comment" with scenarios {
+  with_tool(() => {
+    stdout = plain_field.replace("A field", "Run # 3")
+    write_file(
+      "field",
+      each(
+        stdout.replace("point", "# sampled by hand\npoint"),
+        stdout
+          .replace("# 3", "# 3\t # from Visser")
+          .replace("  [t,x] = 3", "\t[x,t] = -3  # checked"),
+      ),
+    )
+    expect run_command("rewrite field") == CommandResult { stdout }
+  })
+}
+
+test "a title stays whole when a tab follows its keyword, or is on another line" with scenarios {
+  with_tool(() => {
+    write_file("a", plain_field.replace(" A field", "\tRun #3"))
+    write_file(
+      "b",
+      plain_field.replace("field", "field  # from Visser").replace("  [t,x] ", "\t[t,x]\t"),
+    )
+    verdict = "both readers agree on every component (2 nonzero)"
+    expect run_command("compare a b") == CommandResult { stdout: "a: {verdict}\nb: {verdict}\n" }
+  })
+}
+
+test "a file with no point keeps its coordinates when another line has a comment" with scenarios {
+  with_tool(() => {
+    stdout = "curvature-components 1\nspacetime # 3\ncoordinates t #x\n\ntensor F ab\n\nend\n"
+    write_file("empty", stdout.replace("tensor", "# not sampled yet\ntensor"))
+    expect run_command("rewrite empty") == CommandResult { stdout }
+  })
+}
