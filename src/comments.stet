@@ -14,6 +14,22 @@ spec fn has_no_comment(line: [u8]) -> Bool {
   every at in 0..line.size { not is_mark(line, at) }
 }
 
+// There's a `#` here, with a tab among the blanks just before it.
+spec fn is_tabbed_mark(line: [u8], at: Int) -> Bool {
+  is_mark(line, at) and any tab in 0..at {
+    line[tab] == '\t' and every between in tab + 1..at { line[between] == ' ' }
+  }
+}
+
+spec fn ends_at_first_tabbed_mark(line: [u8], kept: [u8]) -> Bool {
+  (kept.size == line.size or is_tabbed_mark(line, kept.size))
+    and every at in 0..kept.size { not is_tabbed_mark(line, at) }
+}
+
+spec fn is_title(line: [u8]) -> Bool {
+  line.starts_with("spacetime ") or line.starts_with("spacetime\t")
+}
+
 spec fn may_hold_marks(line: [u8]) -> Bool {
   line.starts_with("spacetime ")
     or line.starts_with("coordinates ")
@@ -27,6 +43,9 @@ pub fn remove(lines: [Str]) -> List<Str> {
   claim result.size == lines.size
   claim every at, line in lines { loses_only_a_comment(line, result[at]) }
   claim every at, line in lines { may_hold_marks(line) or has_no_comment(result[at]) }
+  claim every at, line in lines {
+    if is_title(line) { ends_at_first_tabbed_mark(line, result[at]) }
+  }
 
   dimension = lines.first_where(line => line.words().first() == "point").map(count_values)
 

@@ -74,6 +74,57 @@ test "a comment at the end of a line makes no difference" {
   expect parse(lines.join("\n")) == Listing { ..parse(sample), title }
 }
 
+table Edit       | before: Str   | after: Str {
+  unchanged      | ""            | ""
+  indented       | "\t"          | ""
+  trailing_tab   | ""            | "\t"
+  comment_above  | "# point q\n" | ""
+  tabbed_comment | ""            | "\t#y"
+  padded_comment | ""            | " \t  # a note\t# more"
+  spaced_comment | ""            | " # 0"
+}
+
+table Word | text: Str {
+  plain    | "t"
+  mark     | "#"
+  marked   | "#x"
+  touching | "θ#"
+  keyword  | "point"
+}
+
+type Words = List<Word> where it.size > 0
+
+test "the title and the coordinates are read as written, whatever comments and tabs surround them" (
+  title_words: Words,
+  names: Words,
+  edits: [Edit; 6],
+) {
+  title = title_words.map(word => word.text).join(each(" ", "  "))
+  coordinates: List<Text> = Set.of(names).map(word => "{word.text}")
+  gap = each(" ", "\t")
+  has_point = each(false, true)
+
+  // A `#` straight after a tab would start a comment.
+  lines: List<Text> = [
+    "curvature-components{gap}1",
+    "spacetime{if title.starts_with("#") { " " } else { gap }}{title}",
+    "coordinates {coordinates.join(" ")}",
+    if has_point { "point #1{"{gap}0".repeat(coordinates.size)}" } else { "" },
+    "tensor F{gap}ab",
+    "end",
+  ]
+
+  var text = ""
+  for at, line in lines {
+    // Without a tab, this would be more of the title or the coordinates.
+    change = if at is 1 | 2 and edits[at] is :spaced_comment { Edit.unchanged } else { edits[at] }
+    text.add("{change.before}{line}{change.after}\n")
+  }
+
+  listing = parse(text)
+  expect listing.title == title and listing.coordinates == coordinates
+}
+
 test "a vector's index may be a coordinate whose name looks blank" {
   vector = sample.replace("tensor R", "tensor v a").replace("[]", "[θ]").replace("θ", "\u{a0}")
   expect parse(vector).tensors[1].entries["p"][0].component.index == [1]
