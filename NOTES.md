@@ -1,9 +1,7 @@
 # Notes
 
 ## Open questions
-- **Is ` #` a comment where the old writer puts it in a name or a title?** It writes lines such as `point #1 0 0` and `spacetime Run # 3`, so "any line may end with a comment" clashes with rule 5. We keep rule 5, and keep such names when a comment is added elsewhere, for rule 10. So `tensor # ab` is a tensor named `#`, and not an incomplete line. README.md lists the cases. Two of them may surprise you:
-  - If a file has no tab and no other comment, `spacetime A field  # a note` is all title, and `rewrite` keeps it. A tab before the `#` always starts a comment.
-  - Once a file has another comment, the title `Run #3` stays whole, but `Run # 3` becomes `Run`, and `# 3` is refused. `compare` reports the shorter title.
+None.
 
 ## Rules that must always hold
 1. Every expanded table obeys all its declared symmetries and sum identities exactly.
@@ -16,6 +14,7 @@
 8. I'm told that an equation holds at a point just when its sides are equal there at every index.
 9. Without `--equation`, `--metric` or `--stored`, the answers of `check`, `expand`, `compare` and `rewrite` owe nothing to the metric or to equations.
 10. A comment never changes a component, and never hides or causes a contradiction.
+11. A comment or a tab on one line never changes how the title or the coordinates on another are read.
 
 ## Other rules
 - If a file has any contradiction, no command prints, compares, contracts or saves any of its tables.
@@ -34,6 +33,7 @@
 - A file without its `end` line is refused, and so is a line with a control character other than a tab.
 - There's no limit on sizes, apart from 52 letters for indices. Every component that follows from an entry is held in memory, which is 0.8 GB for a fully antisymmetric tensor of rank 10.
 - A line is read as if its comment weren't there, so one that's incomplete without it is refused, and an explanation cites a symmetry or an identity without it. A control character is refused in a comment too.
+- In a file with no point, the single spaces that make every word a coordinate are those between the names. Any blanks may follow the keyword.
 - `compare` gives the old reader the file with its comments, so one that it trips on is a difference.
 - Sums and equations on the command line have no comments.
 - A `--stored` or `--metric` that names a tensor that the file lacks is refused, even when no sum needs it. A file needs no `g` until an index is raised or lowered.

@@ -75,11 +75,13 @@ A symmetry may be any reordering of the letters, with or without a minus sign. A
 
 A comment has a line of its own, or ends any line. There it's a space or a tab, then `#`, then any text. A `#` that touches what's before it starts no comment, so `= 4#checked` is refused. `rewrite` drops all comments. The old reader knows only those that have their own line, so `compare` reports any other that it trips on.
 
-The old writer allows `#` in names and titles, and its files are still read as it meant them. So a `#` after a space starts no comment in these places, though one after a tab always does:
-- **A point's or a tensor's name,** one space after `point`, `tensor` or `at`, as in `point #1 0 0`.
-- **A coordinate's name,** as in `coordinates t #x`, if single spaces separate the names and the first point has a value for each.
-- **A word such as `#3` in the title,** after a single space, as in `spacetime Run #3`.
-- **Anywhere in the title, if the file has no tab and no other comment.** That goes for the coordinates too, if the file has no point and they're valid names with single spaces.
+The old writer allows `#` in names and titles, and its files are still read as it meant them. A `#` always starts a comment if there's a tab among the blanks just before it. Otherwise it starts none in these places:
+- **Anywhere in the title,** whatever the rest of the file holds. So `Kerr  # from Visser` is all title.
+- **A point's or a tensor's name,** one space after `point`, `tensor` or `at`, as in `point #1 0 0`. So `tensor # ab` declares a tensor named `#`.
+- **A coordinate's name,** as in `coordinates t #x`, if each name follows a single space and the first point has a value for each.
+- **The coordinates of a file with no point,** if they're valid, distinct names with single spaces, once a comment that follows a tab is taken off. If they aren't, the first `#` after a blank starts a comment.
+
+So `#SI` after the coordinates can be read as one of them, if the file has no point or its first point has a value too many. Put a tab before such a comment.
 
 ## What's proved
 The proofs hold for any rank, dimension, symmetries and entries. Most start from the headers, entries and terms that were read, and all stop before the words that are printed. They rely on the claims of Stet's libraries, and don't show that a run ends, fits in memory or can't panic.
@@ -116,6 +118,7 @@ The points that are worked, skipped or refused add up to the number in the file.
 **Comments**
 - Removing comments keeps every line in its place, and takes from it only an ending that starts with `#`, at the line's start or after a space or a tab.
 - Entries, symmetries and identities lose all of their comments.
+- The title's line is cut at the first `#` that has a tab among the blanks just before it, and nowhere else, whatever the other lines hold.
 
 **The old Python code**
 - `compare` and `rewrite` work from a copy of what was read. It has the title, the coordinates and every point, header, table and nonzero component, and nothing else.
@@ -129,7 +132,7 @@ The points that are worked, skipped or refused add up to the number in the file.
 
 ## What's only tested
 - The rest of parsing: which lines are accepted, splitting a symmetry or an identity into terms, looking up coordinates, and that no line is dropped.
-- Telling a comment from a `#` in a name or a title, and that the parser reads just what's left of each line. So it's only tested that a comment never changes a component, or hides or causes a contradiction. test/round_trip.py adds comments to random files, with and without contradictions, and expects the same output.
+- Telling a comment from a `#` in a name, and that the parser reads just what's left of each line. So it's only tested that a comment never changes a component or another line's coordinates, or hides or causes a contradiction. test/round_trip.py adds comments to random files, with and without contradictions, and expects the same output.
 - Splitting a sum into terms, signs and factors, reading `--metric` and `--stored`, looking up an index's stored height, deciding whether the metric is needed, and which sums and options are refused.
 - Collecting a sum's factors, and that the commands hand the right sum, file and options to the proved code.
 - That a metric is refused only if it's needed and is unsymmetric or has no inverse, and that the right reason and point are named.

@@ -14,12 +14,14 @@ spec fn has_no_comment(line: [u8]) -> Bool {
   every at in 0..line.size { not is_mark(line, at) }
 }
 
-// There's a `#` here, with a tab among the blanks just before it.
-spec fn is_tabbed_mark(line: [u8], at: Int) -> Bool {
-  is_mark(line, at) and any tab in 0..at {
+// There's a tab among the blanks just before this position.
+spec fn is_after_tab(line: [u8], at: Int) -> Bool {
+  at <= line.size and any tab in 0..at {
     line[tab] == '\t' and every between in tab + 1..at { line[between] == ' ' }
   }
 }
+
+spec fn is_tabbed_mark(line: [u8], at: Int) -> Bool { is_mark(line, at) and is_after_tab(line, at) }
 
 spec fn ends_at_first_tabbed_mark(line: [u8], kept: [u8]) -> Bool {
   (kept.size == line.size or is_tabbed_mark(line, kept.size))
@@ -31,8 +33,9 @@ spec fn is_title(line: [u8]) -> Bool {
 }
 
 spec fn may_hold_marks(line: [u8]) -> Bool {
-  line.starts_with("spacetime ")
+  is_title(line)
     or line.starts_with("coordinates ")
+    or line.starts_with("coordinates\t")
     or line.starts_with("point ")
     or line.starts_with("tensor ")
     or line.starts_with("at ")
@@ -48,58 +51,64 @@ pub fn remove(lines: [Str]) -> List<Str> {
   }
 
   dimension = lines.first_where(line => line.words().first() == "point").map(count_values)
-
-  // The old writer writes no tab and no comment.
-  is_edited =
-    lines.any(line => line.has('\t') or kept_part(line, dimension, is_edited: false) != line)
-  lines.map(line => kept_part(line, dimension, is_edited))
+  lines.map(line => kept_part(line, dimension))
 }
 
-fn kept_part(line: Str, dimension: Int?, is_edited: Bool) -> Str {
+fn kept_part(line: Str, dimension: Int?) -> Str {
   claim loses_only_a_comment(line, result)
   claim may_hold_marks(line) or has_no_comment(result)
+  claim if is_title(line) { ends_at_first_tabbed_mark(line, result) }
 
-  if line.starts_with("spacetime ") {
-    if is_edited { edited_title_part(line) } else { line }
-  } else if line.starts_with("coordinates ") {
-    coordinates_part(line, dimension, is_edited)
+  if line.starts_with("spacetime ") or line.starts_with("spacetime\t") {
+    before_tabbed_comment(line)
+  } else if line.starts_with("coordinates ") or line.starts_with("coordinates\t") {
+    match dimension {
+      some(count) => counted_coordinates(line, count)
+      none => uncounted_coordinates(line)
+    }
   } else {
     before_comment(line)
   }
 }
 
-// A title such as "Run #3" shouldn't lose its end just because another line was given a comment.
-fn edited_title_part(line: Str) -> Str {
-  claim loses_only_a_comment(line, result)
+fn before_tabbed_comment(line: Str) -> Str {
+  claim loses_only_a_comment(line, result) and ends_at_first_tabbed_mark(line, result)
 
-  var end = comment_start(line, 0)
-  while 2 <= end < line.size - 1
-      and line[end - 1] == ' '
-      and not line[end - 2].is_space()
-      and not line[end + 1].is_space() {
-    end = comment_start(line, end + 1)
+  var follows_tab = false
+  for at, byte in line.bytes {
+    invariant follows_tab == is_after_tab(line, at)
+    invariant every earlier in 0..at { not is_tabbed_mark(line, earlier) }
+
+    if byte == '#' and follows_tab { return line[..at] }
+    if byte != ' ' { follows_tab = byte == '\t' }
   }
 
-  line[..end]
+  line
 }
 
 fn count_values(point: Str) -> Int { before_comment(point).words().count() - 2 }
 
-// A point has a value for each coordinate, which shows where the names end. If there's no point,
-// they go to the end of the line, unless the old writer can't have written the file.
-fn coordinates_part(line: Str, dimension: Int?, is_edited: Bool) -> Str {
+// A point has a value for each coordinate, which shows where the names end.
+fn counted_coordinates(line: Str, count: Int) -> Str {
   claim loses_only_a_comment(line, result)
 
   words = line.words().list()
-  count = dimension else words.size - 1
-  if count < 1 or count >= words.size or (dimension is none and is_edited) {
-    return before_comment(line)
-  }
+  if count < 1 or count >= words.size { return before_comment(line) }
 
   names = words[1..count + 1]
   written = "coordinates {names.join(" ")}"
   kept = line[..comment_start(line, written.size)]
   if kept.trim() == written and are_names(names) { kept } else { before_comment(line) }
+}
+
+// With no point, all the words are names if the old writer could have listed them so.
+fn uncounted_coordinates(line: Str) -> Str {
+  claim loses_only_a_comment(line, result)
+
+  kept = before_tabbed_comment(line)
+  listed = kept.trim_prefix("coordinates").trim()
+  names = listed.words().list()
+  if listed == names.join(" ") and are_names(names) { kept } else { before_comment(line) }
 }
 
 fn are_names(words: [Str]) -> Bool {

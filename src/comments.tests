@@ -24,11 +24,15 @@ test "a comment doesn't make up for a missing coordinate where the old writer ca
   expect uncommented("coordinates t{comment}\npoint p 0 0") == "coordinates t\npoint p 0 0"
 }
 
-test "with no point, the coordinates have a comment unless the old writer could have written them" {
-  expect uncommented("coordinates t # x\nend") == "coordinates t # x\nend"
-  expect uncommented("coordinates t # x\nend # a note") == "coordinates t\nend"
-  expect uncommented("coordinates t{each("  # x", "\t# x", " # x, y", " # only t")}")
-    == "coordinates t"
+test "with no point, valid names with single spaces are all coordinates" {
+  line = "coordinates{each(" t # x", " #t #", "\tt #x", "  t #x")}"
+  expect uncommented("{line}{each("", "\t# t, x", " \t #y")}\nend{each("", " # a note")}")
+    == "{line}\nend"
+}
+
+test "and otherwise the first `#` after a blank starts a comment" {
+  comment = each("  # x", "\t# x", " # x, y", " # only t", " #x  # y", " #x\ty", " #x,\t# y")
+  expect uncommented("coordinates t{comment}") == "coordinates t"
 }
 
 test "a title that the old writer could have written is kept whole" {
@@ -37,15 +41,15 @@ test "a title that the old writer could have written is kept whole" {
   expect uncommented(text) == text
 }
 
-test "a tab or any other comment shows that the title has a comment" {
+test "a tab or a comment on another line takes nothing from the title" {
+  line = "spacetime Run{each(" # 3", "  #3", " #")}"
   rest = each("# a note", "end # a note", "end\tnow", "coordinates t # x\npoint p 0")
-  expect uncommented("spacetime Run{each(" # 3", "  #3", " #")}\n{rest}").lines()[0]
-    == "spacetime Run"
-  expect uncommented("spacetime Run\t#3\nend") == "spacetime Run\nend"
+  expect uncommented("{line}\n{rest}").lines()[0] == line
 }
 
-test "a comment takes no word such as #3 from a title" {
-  line = "spacetime {each("Run #3", "#3", "Run #3 of #θ")}"
-  expect uncommented("{line}{each("", " # a note #4", "  #4", "\t#4")}\nend # a note")
-    == "{line}\nend"
+test "a title's comment has a tab among the blanks just before it" {
+  line = "spacetime{each(" Run", " Run #3", " #3", " Run #3 of #θ", "\tRun # 3", " A\tB  # C", "")}"
+  expect uncommented(
+    "{line}{each("", "\t#4", " \t#", "\t  # a note\t#4")}\nend{each("", " # a note")}"
+  ) == "{line}\nend"
 }

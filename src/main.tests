@@ -565,8 +565,12 @@ test "the old writer's file is reproduced, though its title and names have `#` a
     expect run_command("compare marked")
       == CommandResult { stdout: "marked: both readers agree on every component (2 nonzero)\n" }
 
+    write_file("marked", marked.replace("\n", "\t# a note\n"))
+    expect run_command("rewrite marked") == CommandResult { stdout: marked }
+
     write_file("marked", marked.replace("\n", "  # a note\n"))
-    expect run_command("rewrite marked") == CommandResult { stdout: marked.replace("  # of 4", "") }
+    expect run_command("rewrite marked")
+      == CommandResult { stdout: marked.replace("of 4", "of 4  # a note") }
   })
 }
 

@@ -64,13 +64,8 @@ test "a comment at the end of a line makes no difference" {
   comment = each(" #", "\t#x", "  # [t,θ] = 1 # end", " ## at p", " #θ\t- ba")
   lines[at].add(comment)
 
-  // As the old writer might have meant it, this one is a part of the title.
-  title = if at == 1 and comment.starts_with(" #") and comment.size > 2 {
-    "A  cone{comment}"
-  } else {
-    "A  cone"
-  }
-
+  // Without a tab before it, it's a part of the title.
+  title = if at == 1 and not comment.starts_with("\t") { "A  cone{comment}" } else { "A  cone" }
   expect parse(lines.join("\n")) == Listing { ..parse(sample), title }
 }
 
@@ -159,7 +154,7 @@ table Mistake     | from: Str      | to: Str            | line: Int | message: S
   over_zero       | "2/4"          | "2/0"              | 11        | "isn't an exact fraction"
   touching_mark   | "2/4"          | "2/4#checked"      | 11        | "`-2/4#checked` isn't"
   hidden_value    | "-2/4"         | "# -2/4"           | 11        | "`` isn't an exact fraction"
-  hidden_title    | "A  cone"      | "# A cone"         | 2         | "needs a title"
+  hidden_title    | "A  cone"      | "\t# A cone"       | 2         | "needs a title"
   hidden_names    | "t θ"          | "# t θ"            | 3         | "at least one"
   hidden_position | "0 1/2"        | "0 # 1/2"          | 4         | "a name and 2 values"
   hidden_name     | "tensor F"     | "tensor  # F"      | 7         | "a name and index letters"

@@ -112,8 +112,6 @@ class RoundTrip(unittest.TestCase):
         for seed in range(40):
             rng = random.Random(seed)
             spacetime = random_spacetime(rng)
-            spacetime.title = "Run #3"
-            spacetime.points.setdefault("p", [0] * len(spacetime.coordinates))
             lines = dumps(spacetime).split("\n")
 
             # Half of the files repeat an entry with another value, which is a contradiction.
@@ -122,9 +120,11 @@ class RoundTrip(unittest.TestCase):
                 at = rng.choice(entries)
                 lines.insert(at, lines[at] + "1")
 
-            # After a title, " #x" would be one more word of it.
+            # Without a tab, a comment could be more of the title, or of the coordinates if there's no point.
             commented = [line + rng.choice(COMMENTS) for line in lines]
-            commented[0], commented[1] = lines[0] + " # the version", lines[1] + " # the title"
+            commented[0], commented[1] = lines[0] + " # the version", lines[1] + "\t# the title"
+            if not spacetime.points:
+                commented[2] = lines[2] + rng.choice(["", "\t #x"])
             with self.subTest(seed=seed):
                 expected = outcomes(lines)
                 self.assertEqual(outcomes(commented), expected)
