@@ -611,3 +611,21 @@ test "a file with no point keeps its coordinates when another line has a comment
     expect run_command("rewrite empty") == CommandResult { stdout }
   })
 }
+
+test "rewrite names the line of a title with a tab, which the other commands accept"
+    with scenarios {
+  with_tool(() => {
+    write_file(
+      "field",
+      plain_field.replace("spacetime A field", "# edited\nspacetime A field,\tE = 3"),
+    )
+    stderr = "field:3: a title with a tab can't be written\n"
+    expect run_command(each("rewrite field", "rewrite field -o copy", "rewrite field -o good"))
+      == CommandResult { exit_code: 3, stderr }
+    expect read_file("copy") is none and read_file("good") == field
+
+    for command in ["check field", "expand field", "compare field", "contract field 'F[a,b]'"] {
+      expect run_command(command).exit_code == 0
+    }
+  })
+}
