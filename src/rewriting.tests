@@ -60,3 +60,28 @@ test "a file whose components are thousands of swaps apart is reproduced in litt
   limits = tasks.Limits { memory: 128 << 20 }
   expect tasks.isolated(limits: limits, () => write(derive(parser.parse(written)))) == written
 }
+
+table Place  | old_text: Str | before: Str | after: Str {
+  title      | "A line"      | "A"         | "line"
+  title_ends | "A line"      | ""          | ""
+  coordinate | "t\npoint p"  | "t x"       | "y\npoint p 0"
+  point      | "point p 0"   | "point q"   | "r 0\npoint p 0"
+  tensor     | "tensor v"    | "tensor v"  | "w"
+}
+
+test "whatever the reader accepts is written back, or refused for a reason that the user can mend" (
+  word: Text,
+) {
+  place = each(Place.all)
+  inserted = each("", " ", "\t", " # ", "\u{a0}") + word
+  edited = text.replace(place.old_text, "{place.before}{inserted}{place.after}")
+  spacetime = read_back(edited) else return
+
+  written = write(spacetime) catch fault {
+    expect spacetime.listing.title.has('\t')
+    expect fault.message == "a title with a tab can't be written"
+    return
+  }
+
+  expect parser.parse(written).title == spacetime.listing.title
+}
