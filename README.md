@@ -71,7 +71,7 @@ A file is UTF-8, and describes one spacetime. Its parts come in this order:
 
     end
 
-A symmetry may be any reordering of the letters, with or without a minus sign. An identity adds and subtracts reorderings. A name can't have a space, a comma or a square bracket.
+A symmetry may be any reordering of the letters, with or without a minus sign. An identity adds and subtracts reorderings. A name can't have a space, a comma or a square bracket. A title with a tab inside it can't be rewritten, though the other commands accept it.
 
 A comment has a line of its own, or ends any line. There it's a space or a tab, then `#`, then any text. A `#` that touches what's before it starts no comment, so `= 4#checked` is refused. `rewrite` drops all comments. The old reader knows only those that have their own line, so `compare` reports any other that it trips on.
 

@@ -4,6 +4,7 @@ import ./swap { Component, Swap }
 
 pub data Listing {
   title: Text,
+  title_line: Int,
   coordinates: List<Text>,
   points: Map<Text, List<Fraction>>,
   tensors: List<Tensor>,

@@ -257,7 +257,10 @@ fn rewrite_file(file: cli.File, out: Path?) {
   }
 
   loaded = load(file)
-  text = rewriting.write(loaded) catch e { fail Failure.unwritten("{file.text()}: {e.message}") }
+  text = rewriting.write(loaded) catch e {
+    line = if e.line is some(number) { ":{number}" } else { "" }
+    fail Failure.unwritten("{file.text()}{line}: {e.message}")
+  }
 
   {
     // The old writer has no comments, so replacing the input would lose those for good.

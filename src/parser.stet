@@ -58,7 +58,13 @@ pub fn parse(text: Str) -> Listing {
   }
 
   reader.finish()
-  Listing { title: title.text, coordinates: coordinates.keys(), points, tensors }
+  Listing {
+    title: title.text,
+    title_line: title.number,
+    coordinates: coordinates.keys(),
+    points,
+    tensors,
+  }
 }
 
 fn Line.error(self, message: Str) -> Malformed { Malformed { line: @number, message } }

@@ -4,11 +4,17 @@ import ./old_python { OldPython }
 import ./parser
 import ./spacetime { Spacetime, derive }
 
-pub data WriterFault { message: Text }
+// `line` is the line of the input that's at fault, if one is.
+pub data WriterFault { message: Text, line: Int? = none }
 
 pub fn write(spacetime: Spacetime) -> Text {
   claim if succeeds {
     read_back(result) is some(again) and spacetime.is_kept_in(again) and again.is_kept_in(spacetime)
+  }
+
+  listing = spacetime.listing
+  if listing.title.has('\t') {
+    fail WriterFault { message: "a title with a tab can't be written", line: listing.title_line }
   }
 
   original = contents.of(spacetime)

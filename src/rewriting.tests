@@ -79,7 +79,7 @@ test "whatever the reader accepts is written back, or refused for a reason that 
 
   written = write(spacetime) catch fault {
     expect spacetime.listing.title.has('\t')
-    expect fault.message == "a title with a tab can't be written"
+    expect fault.message == "a title with a tab can't be written" and fault.line == 2
     return
   }
 
