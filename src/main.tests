@@ -629,3 +629,15 @@ test "rewrite names the line of a title with a tab, which the other commands acc
     }
   })
 }
+
+test "an escape or a newline in a file's name isn't printed raw" with scenarios {
+  with_tool(() => {
+    write_file("a\u{1b}[2Jb.curv", plain_field)
+    expect run_command("check 'a\u{1b}[2Jb.curv'")
+      == CommandResult { stdout: "a\\x1b[2Jb.curv: no contradictions in 1 table\n" }
+
+    write_file("very\nbad", read_file("bad") else panic("the scene has this file"))
+    expect run_command("check 'very\nbad'")
+      == CommandResult { exit_code: 1, stderr: "very\\x0a{conflict}" }
+  })
+}
