@@ -44,5 +44,6 @@ None.
 - A metric that only lowers indices still has to have an inverse. One that's only a factor with lower indices is a tensor like any other.
 - A metric is symmetric if its values are, whatever its header declares.
 - A malformed sum, equation or option is refused before any file is read.
+- A direction mark, a line separator or an invalid byte in a file's name is escaped too, but a backslash isn't. When a file can't be read or saved, the message spells an escape as `\u{1b}`.
 - `check` writes a large count with commas, as in `holds at 1,000 of 1,000 points`.
 - If an equation is refused for one file, as for an unknown tensor, the other equations and files are still checked. The exit code is the highest that any of them gave.

@@ -23,6 +23,8 @@ Building needs Python 3.11 or later and a C compiler. Keep the folder main.forei
 
 Problems go to standard error. The exit code is 1 for a contradiction, an equation that fails, a metric that's unsymmetric or has no inverse, or a difference between the readers. It's 2 for a bad command line, an unreadable or malformed file, or a sum that doesn't fit the file or has no point to be worked at, and 3 if `rewrite` couldn't write. It's 101 if another command's output was lost, as on a full disk, or if Python crashed, and 141 after a closed pipe.
 
+A control character in a file's name is escaped on both outputs, as in `\x1b`, `\x0a` and `\x09`.
+
 ## Sums and equations
 `contract` prints every component of a sum, at each point:
 
@@ -140,6 +142,6 @@ The points that are worked, skipped or refused add up to the number in the file.
 - Wording explanations, and the line numbers in them. src/explain.tests checks each printed step of a conflict against the equation that it cites.
 - That all the conflicts are reported, so that deleting the reported entries leaves none, and that no entry is reported twice. Likewise every broken sum, in a table that has no conflicts.
 - That memory is in proportion to the number of components, however many swaps apart they are.
-- Printing tables, saving files and exit codes.
+- Printing tables, escaping files' names, saving files and exit codes.
 - All that's in Python, including the conversions in src/old_python.py.
 - That a file from the old writer is reproduced byte for byte. test/round_trip.py tries random files, large ones, and a Kerr black hole whose components samples/kerr.py computes from the metric.

@@ -64,6 +64,16 @@ type Failure =
   | unreadable(Text)
   | unwritten(Text)
 
+// A file's name as it's printed, which can neither split a line nor command a terminal.
+fn shown_name(file: cli.File) -> Text { file.text().char_list().map(shown_character).join("") }
+
+fn shown_character(character: Char) -> Text {
+  if not character.is_unsafe_to_print() { return "{character}" }
+
+  // `unquoted_line` would leave a tab as it is.
+  if character == '\t' { `\x09` } else { "{system.unquoted_line("{character}")}" }
+}
+
 fn read_text(file: cli.File) -> Text {
   io.read_text(file.path()) catch e { fail Failure.unreadable("{e.unquoted()}") }
 }
@@ -79,7 +89,7 @@ fn interpret(file: cli.File, text: Str) -> Spacetime {
   }
 
   listing = parser.parse(text) catch e {
-    fail Failure.unreadable("{file.text()}:{e.line}: {e.message}")
+    fail Failure.unreadable("{shown_name(file)}:{e.line}: {e.message}")
   }
 
   derive(listing) catch e { fail Failure.contradictory(e.found) }
@@ -106,7 +116,7 @@ fn check_file(file: cli.File, equations: [Equation], conventions: Conventions) {
   for at, equation in equations {
     invariant check_equation.calls.size == at and (worst > 0 or check_equation never failed)
 
-    subject = "{file.text()}: equation {at + 1}"
+    subject = "{shown_name(file)}: equation {at + 1}"
     code = run(file, () => verdicts.push(check_equation(subject, spacetime, conventions, equation)))
     worst = max(worst, code)
   }
@@ -114,7 +124,7 @@ fn check_file(file: cli.File, equations: [Equation], conventions: Conventions) {
   if worst > 0 { fail Failure.reported(worst) }
 
   count = spacetime.listing.tensors.sum(tensor => tensor.entries.size)
-  Console.print("{file.text()}: no contradictions in {count.with_noun("table", "tables")}")
+  Console.print("{shown_name(file)}: no contradictions in {count.with_noun("table", "tables")}")
   for verdict in verdicts { Console.print(verdict) }
 }
 
@@ -168,9 +178,9 @@ fn contract_file(file: cli.File, sum: Sum, conventions: Conventions, only_nonzer
   }
 
   spacetime = load_with(file, conventions)
-  found = survey(file.text(), spacetime, conventions, sum.factors())
+  found = survey(shown_name(file), spacetime, conventions, sum.factors())
   if not found.flawed.is_empty() {
-    fail Failure.failed_points(file.text(), found.flaws(conventions.metric()))
+    fail Failure.failed_points(shown_name(file), found.flaws(conventions.metric()))
   }
 
   coordinates = spacetime.listing.coordinates
@@ -185,7 +195,7 @@ fn contract_file(file: cli.File, sum: Sum, conventions: Conventions, only_nonzer
 fn load_with(file: cli.File, conventions: Conventions) -> Spacetime {
   spacetime = load(file)
   conventions.check_options(spacetime.listing) catch e {
-    fail Failure.refused("{file.text()}: {e.message}")
+    fail Failure.refused("{shown_name(file)}: {e.message}")
   }
 
   spacetime
@@ -239,7 +249,7 @@ fn compare_file(file: cli.File) {
   if not differences.is_empty() { fail Failure.different(differences) }
 
   count = ours.tables.sum(full => full.nonzero.size)
-  Console.print("{file.text()}: both readers agree on every component ({count} nonzero)")
+  Console.print("{shown_name(file)}: both readers agree on every component ({count} nonzero)")
 }
 
 fn rewrite_file(file: cli.File, out: Path?) {
@@ -259,13 +269,13 @@ fn rewrite_file(file: cli.File, out: Path?) {
   loaded = load(file)
   text = rewriting.write(loaded) catch e {
     line = if e.line is some(number) { ":{number}" } else { "" }
-    fail Failure.unwritten("{file.text()}{line}: {e.message}")
+    fail Failure.unwritten("{shown_name(file)}{line}: {e.message}")
   }
 
   {
     // The old writer has no comments, so replacing the input would lose those for good.
     if out is some(path) and io.is_same_file(file.path(), path) {
-      fail Failure.unwritten("{file.text()}: --out can't be the file that's being read")
+      fail Failure.unwritten("{shown_name(file)}: --out can't be the file that's being read")
     }
 
     save(out, text)
@@ -281,11 +291,11 @@ fn run(file: cli.File, command: fn() fails Failure) -> u8 {
   command() catch failure {
     return match failure {
       :contradictory(found) => {
-        for contradiction in found { io.print_error(contradiction.report(file.text())) }
+        for contradiction in found { io.print_error(contradiction.report(shown_name(file))) }
         1
       }
       :different(differences) => {
-        for difference in differences { io.print_error("{file.text()}: {difference}") }
+        for difference in differences { io.print_error("{shown_name(file)}: {difference}") }
         1
       }
       :failed_points(subject, problems) => {
