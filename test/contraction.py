@@ -7,7 +7,7 @@ import subprocess
 import sys
 import unittest
 from fractions import Fraction
-from itertools import product
+from itertools import permutations, product
 from math import prod
 from pathlib import Path
 
@@ -19,6 +19,7 @@ from curvfile import Spacetime, Tensor, dumps
 
 RANKS = {"g": 2, "h": 2, "S": 0, "v": 1, "T": 2, "W": 3}
 RIEMANN = [(-1, "bacd"), (-1, "abdc"), (1, "cdab")]
+SEVEN, NINE = [3, 1, 1, 1, 1, 1, 2], [4, 1, 1, 1, 1, 1, 1, 1, 3]
 
 
 def run(command, *arguments):
@@ -54,6 +55,28 @@ def spell_sum(terms):
         " ".join(["-" if number < 0 else "+", str(abs(number)), *(spell(*factor) for factor in factors)])
         for number, factors in terms
     ).removeprefix("+ ")
+
+
+def sign(index):
+    return (-1) ** sum(a > b for at, a in enumerate(index) for b in index[at:])
+
+
+def write_forms(k):
+    """Writes a flat metric, the Kerr-Schild metric of the null vector k, a five-form and Levi-Civita's tensor."""
+    axes = range(len(k))
+    names = " ".join(map(str, axes))
+    lines = ["curvature-components 1", "spacetime Forms", f"coordinates {names}", f"point p {names}"]
+    for name, mass in ("flat", 0), ("g", 1):
+        lines += [f"tensor {name} ab", "at p"]
+        lines += [f"[{a},{b}] = {(a == b) * (1 if a else -1) + mass * k[a] * k[b]}" for a, b in product(axes, axes)]
+    for name, word in ("F", "abcde"), ("eps", "abcdefghi"[: len(k)]):
+        lines += [f"tensor {name} {word}", f"symmetry {word} = -ba{word[2:]}", f"symmetry {word} = {word[1:]}a"]
+        lines += ["at p", f"{list(axes[: len(word)])} = 1"]
+    Path("in.curv").write_text("\n".join([*lines, "end"]))
+
+
+def nonzero_lines(table):
+    return [f"p: [{','.join(map(str, index))}] = {value}" for index, value in sorted(table.items()) if value]
 
 
 class Case:
@@ -199,6 +222,29 @@ class Contraction(unittest.TestCase):
         # Worked from left to right, this would hold 10^8 components.
         unhelpful_order = "g[^a,^e] g[^b,^f] g[^c,^g] g[^d,^h] R[a,b,c,d] R[e,f,g,h]"
         self.assertEqual(run("contract", unhelpful_order).stdout, "p: [] = 45/4\n")
+
+    def test_two_levi_civita_tensors_in_nine_dimensions(self):
+        write_forms(NINE)
+        delta = {
+            lower + upper: -120 * sign(lower) * sign(upper)
+            for lower in permutations(range(9), 4)
+            for upper in permutations(lower)
+        }
+        text = "eps[a,b,c,d,e,f,g,h,i] eps[^j,^k,^l,^m,^e,^f,^g,^h,^i]"
+        printed = run("contract", "--nonzero", "--metric", "flat", text)
+        self.assertEqual(printed.stdout.splitlines(), nonzero_lines(delta))
+
+    def test_two_levi_civita_tensors_make_a_sum_of_deltas(self):
+        write_forms(SEVEN)
+        deltas = " ".join(
+            f"{'-' if sign((j, k, l)) > 0 else '+'} 24 flat[a,^{j}] flat[b,^{k}] flat[c,^{l}]"
+            for j, k, l in permutations("jkl")
+        )
+        equation = f"eps[a,b,c,d,e,f,g] eps[^j,^k,^l,^d,^e,^f,^g] = {deltas}"
+        self.assertEqual(
+            run("check", "--metric", "flat", "--equation", equation).stdout,
+            "in.curv: no contradictions in 4 tables\nin.curv: equation 1 holds at 1 of 1 point\n",
+        )
 
 
 unittest.main()
