@@ -1,3 +1,4 @@
+import tasks
 import ./small_tables { Axis, Small, over, table_of }
 
 fn letters_in(word: Str) -> List<Letter> { word.bytes.map(letter => Letter(letter - 'a')) }
@@ -44,4 +45,22 @@ test "the zeros in a table of rank 52 aren't visited" {
   operand = Operand { letters, table: Frozen.of(table) }
   expect contract([operand], [], letters, 4) == table
   expect contract([operand, operand], letters, [], 4).value([]) == over(4, 9)
+}
+
+// Each table has 10,000 components, and each of those meets just one of the other's.
+test "the work follows the components that meet, and not every pair of free indexes" {
+  var table = Sparse.zeros()
+  for number in 0..10_000 {
+    (high, low) = (Size(number / 100), Size(number % 100))
+    table.set([high, low, high, low], Fraction.one())
+  }
+
+  words = each("abxy xycd", "xycd abxy", "xyab cdxy", "ayxb xdcy", "bayx dcyx")
+  operands =
+    words.words().map(word => Operand { letters: letters_in(word), table: Frozen.of(table) })
+  limits = tasks.Limits { cpu: :total(5s) }
+  expect tasks.isolated(
+    limits: limits,
+    () => contract(operands, letters_in("xy"), letters_in("abcd"), 100),
+  ) == table
 }
