@@ -63,7 +63,7 @@ pub spec fn are_separate(summed: [Letter], free: [Letter]) -> Bool {
 
 pub spec fn are_letters_of(operands: [Operand], summed: [Letter], free: [Letter]) -> Bool {
   are_separate(summed, free) and every letter: Letter {
-    if is_mentioned(operands, letter) { summed.has(letter) or free.has(letter) }
+    is_mentioned(operands, letter) == (summed.has(letter) or free.has(letter))
   }
 }
 
@@ -146,121 +146,138 @@ fn letters_left(operands: [Operand], summed: [Letter]) -> List<Letter> {
   left
 }
 
-// Nested loops over the free letters and then the summed ones. A loop is skipped if some operand is
-// zero all through it, as it is for nearly all of a table of high rank.
+// Nested loops, one for each operand, over just those of its nonzero components that fit the
+// earlier operands' letters. Nearly all of a table of high rank is zero, and costs nothing.
 type Product { operands: [Operand], summed: [Letter], free: [Letter], dimension: Size }
   claim @dimension > 0 and are_letters_of(@operands, @summed, @free)
 
-// For each operand, the nonzero components' indexes that fit the letters chosen so far.
-type Matches = List<List<[Size]>>
+// The positions of a table's nonzero components, by their coordinates in some of its slots.
+type Lookup { slots: List<Size>, groups: Map<Index, List<Size>> }
 
 fn Product.table(self) -> Sparse {
   claim has_shape(result, @free.size, @dimension)
   claim every assignment: Assignment {
     if is_within(assignment, @dimension) {
-      result.exact(index_at(@free, assignment)) == @at(assignment)
+      result.exact(index_at(@free, assignment))
+        == sum_over(@operands, @summed, assignment, @dimension)
     }
+  } by {
+    @nothing_is_chosen([0; letter_count], @summed, assignment)
+    rational.units(sum_over(@operands, @summed, assignment, @dimension))
   }
 
   var table = Sparse.zeros()
-  indexes = @operands.map(operand => operand.table.nonzero.keys())
-  @fill(edit table, @free, [0; letter_count], indexes.map(all => all.map(index => index[..])))
+  lookups = List.filled_by(@operands.size, at => @lookup(at))
+  @add_terms(edit table, lookups, 0, [0; letter_count], Fraction.one())
   table
 }
 
-// Works out a component for each choice of the `open` letters.
-fn Product.fill(
+// Groups an operand's components by the letters that it shares with earlier operands.
+fn Product.lookup(self, at: Size) -> Lookup {
+  claim @is_lookup(result, at)
+
+  operand = @operands[at]
+  slots = shared_slots(operand.letters, @operands[..at])
+  var groups = Map<Index, List<Size>>()
+  for position in 0..operand.table.nonzero.size {
+    invariant are_grouped(groups, slots, operand.table, position)
+    invariant every done in 0..position {
+      is_index(index_in(operand.table, done), operand.letters.size, @dimension)
+    }
+
+    index = operand.table.nonzero.key_at(position)
+    if index.size != operand.letters.size or index.any(coordinate => coordinate >= @dimension) {
+      panic("a component has one of the file's coordinates in each slot")
+    }
+
+    groups.get_or_insert(coordinates_in(index, slots), []).push(position)
+  }
+
+  Lookup { slots, groups }
+}
+
+fn shared_slots(letters: [Letter], earlier: [Operand]) -> List<Size> {
+  claim are_shared(result, letters, earlier)
+
+  List.filled_by(letters.size, slot => Size(slot)).filter(slot => mentions(earlier, letters[slot]))
+}
+
+fn coordinates_in(index: [Size], slots: [Size]) -> Index {
+  claim result == picked(index, slots)
+
+  slots.map(slot => index[slot])
+}
+
+// Adds every term that starts with the components that the assignment gives the first `at`
+// operands. `so_far` is the product of those.
+fn Product.add_terms(
   self,
   edit table: Sparse,
-  open: [Letter],
+  lookups: [Lookup],
+  at: Size,
   assignment: Assignment,
-  matches: Matches,
+  so_far: Fraction,
 ) {
-  proved require are_separate(@summed, open) and @is_covered(matches, assignment, open + @summed)
+  proved require at <= @operands.size and @are_lookups(lookups)
+  proved require so_far.exact() == product_of(@operands[..at], assignment)
   proved require is_within(assignment, @dimension) and has_shape(table, @free.size, @dimension)
-  claim @only_improves(table, old table) and has_shape(table, @free.size, @dimension)
-  claim every other: Assignment {
-    if @leads_to(assignment, open, other) { @is_done(table, other) }
-  }
+  claim has_shape(table, @free.size, @dimension)
+  claim @has_gained(table, old table, terms_from(assignment, at))
 
-  if matches.any(indexes => indexes.is_empty()) {
-    proof @nothing_to_fill(matches, assignment, open)
+  operand = @operands.get(at) else {
+    index = index_of(@free, assignment)
+    sum = table.value(index).plus(so_far)
+    table.set(index, sum)
+    proof @gains_one_term(table, old table, assignment)
     return
   }
 
-  letter = open.first() else {
-    table.set(index_of(@free, assignment), @add_up(@summed, assignment, matches))
-    proof @index_decides(assignment)
-    return
+  key = coordinates_in(index_of(operand.letters, assignment), lookups[at].slots)
+  positions: [Size] = lookups[at].groups.get(key) else []
+  proof @group_fits(lookups[at], at, assignment, positions)
+  proof @gains_nothing(table, assignment, at)
+  for count, position in positions {
+    invariant has_shape(table, @free.size, @dimension)
+    invariant @has_gained(table, old table, terms_through(assignment, at, positions[..count]))
+
+    index = operand.table.nonzero.key_at(position)
+    spec before = table
+    if extended(assignment, operand.letters, index) is some(next) {
+      proof @next_fits(assignment, at, position, next)
+      product = so_far.times(operand.table.nonzero.value_at(position))
+      @add_terms(edit table, lookups, at + 1, next, product)
+      proof @gains_more(table, before, old table, assignment, at, positions, count, next)
+    } else {
+      proof @gains_no_more(table, old table, assignment, at, positions, count)
+    }
   }
 
-  for coordinate in 0..@dimension {
-    invariant every other: Assignment {
-      if @leads_to(assignment, open, other) and other[letter] < coordinate {
-        @is_done(table, other)
+  proof @gains_all(table, old table, assignment, at, positions)
+}
+
+// Gives each letter the coordinate in its slot, unless a letter's two slots differ, as in a trace.
+fn extended(assignment: Assignment, letters: [Letter], index: [Size]) -> Assignment? {
+  proved require index.size == letters.size
+  claim if result is some(next) {
+    is_extended(next, assignment, letters, index)
+  } else {
+    every other: Assignment { index_at(letters, other) != index }
+  }
+
+  var next = assignment
+  for slot, letter in letters {
+    invariant every each: Letter {
+      if letters[..slot].has(each) {
+        any done in 0..slot { letters[done] == each and next[each] == index[done] }
+      } else {
+        next[each] == assignment[each]
       }
     }
 
-    remaining = @narrowed(matches, letter, coordinate)
-    proof @stays_covered(
-      matches,
-      remaining,
-      assignment,
-      open + @summed,
-      open[1..] + @summed,
-      coordinate,
-    )
-    @fill(edit table, open[1..], assigned(assignment, letter, coordinate), remaining)
-  }
-}
-
-// Adds up the operands' product for each choice of the `open` letters.
-fn Product.add_up(self, open: [Letter], assignment: Assignment, matches: Matches) -> Fraction {
-  proved require open.all_distinct(each => each) and @is_covered(matches, assignment, open)
-  claim result.exact() == sum_over(@operands, open, assignment, @dimension)
-
-  if matches.any(indexes => indexes.is_empty()) {
-    proof @nothing_to_add(matches, assignment, open, assignment, open)
-    return Fraction.zero()
+    next[letter] = index[slot]
   }
 
-  letter = open.first() else return multiply(@operands, assignment)
-
-  proof as_total(@operands, open, assignment, @dimension)
-  var sum = Fraction.zero()
-  for coordinate in 0..@dimension {
-    invariant sum.exact()
-      == sum_below(coordinate, @operands, letter, open[1..], assignment, @dimension)
-
-    remaining = @narrowed(matches, letter, coordinate)
-    proof @stays_covered(matches, remaining, assignment, open, open[1..], coordinate)
-    sum = sum.plus(@add_up(open[1..], assigned(assignment, letter, coordinate), remaining))
-  }
-
-  sum
-}
-
-fn Product.narrowed(self, matches: Matches, letter: Letter, coordinate: Size) -> Matches {
-  proved require matches.size == @operands.size
-  claim @is_narrowed(matches, result, letter, coordinate)
-
-  List.filled_by(matches.size, at => {
-    slot = @operands[at].letters.find(letter) else return matches[at]
-    matches[at].filter(index => index[slot] == coordinate)
-  })
-}
-
-fn multiply(operands: [Operand], assignment: Assignment) -> Fraction {
-  claim result.exact() == product_of(operands, assignment)
-
-  var product = Fraction.one()
-  for at, operand in operands {
-    invariant product.exact() == product_of(operands[..at], assignment)
-
-    product = product.times(operand.table.value(index_of(operand.letters, assignment)))
-  }
-
-  product
+  if every slot, letter in letters { next[letter] == index[slot] } { next } else { none }
 }
 
 fn index_of(letters: [Letter], assignment: Assignment) -> Index {

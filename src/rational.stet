@@ -206,7 +206,7 @@ pub proof fn total_scaled(
   }
 }
 
-proof fn total_of_sums(
+pub proof fn total_of_sums(
   count: Size,
   f: fn(Size) -> Rational,
   g: fn(Size) -> Rational,

@@ -48,116 +48,477 @@ proof fn same_product(operands: [Operand], first: Assignment, second: Assignment
   }
 }
 
-proof fn same_sum(
-  operands: [Operand],
+// Why a lookup finds just the components that fit.
+
+spec fn index_in(table: Sparse, position: Int) -> [Size] {
+  if 0 <= position < table.nonzero.size { table.nonzero.key_at(position) } else { [] }
+}
+
+spec fn picked(index: [Size], slots: [Size]) -> [Size] { slots.map(slot => index.get(slot) else 0) }
+
+spec fn are_shared(slots: [Size], letters: [Letter], earlier: [Operand]) -> Bool {
+  every slot: Size {
+    slots.has(slot) == (slot < letters.size and is_mentioned(earlier, letters[slot]))
+  }
+}
+
+spec fn group_at(groups: Map<Index, List<Size>>, key: [Size]) -> [Size] { groups.get(key) else [] }
+
+// Each of the table's first `count` components is in its own group, once.
+spec fn are_grouped(
+  groups: Map<Index, List<Size>>,
+  slots: [Size],
+  table: Sparse,
+  count: Int,
+) -> Bool {
+  every key: Index {
+    group_at(groups, key).all_distinct(position => position) and every position: Size {
+      group_at(groups, key).has(position)
+        == (position < count and picked(index_in(table, position), slots) == key)
+    }
+  }
+}
+
+spec fn Product.is_lookup(self, lookup: Lookup, at: Int) -> Bool {
+  opaque
+  operand = @operands.get(at) else return false
+  are_shared(lookup.slots, operand.letters, @operands[..at])
+    and are_grouped(lookup.groups, lookup.slots, operand.table, operand.table.nonzero.size)
+    and operand.has_indexes_within(@dimension)
+}
+
+spec fn Operand.has_indexes_within(self, dimension: Size) -> Bool {
+  every position in 0..@table.nonzero.size {
+    is_index(index_in(@table, position), @letters.size, dimension)
+  }
+}
+
+spec fn Product.are_lookups(self, lookups: [Lookup]) -> Bool {
+  lookups.size == @operands.size and every at, lookup in lookups { @is_lookup(lookup, at) }
+}
+
+// This component of operand `at` agrees with `start` on the earlier operands' letters.
+spec fn Product.fits(self, start: Assignment, at: Size, position: Size) -> Bool {
+  operand = @operands.get(at) else return false
+  index = index_in(operand.table, position)
+  position < operand.table.nonzero.size
+    and is_index(index, operand.letters.size, @dimension)
+    and every slot, letter in operand.letters {
+      if is_mentioned(@operands[..at], letter) { index[slot] == start[letter] }
+    }
+}
+
+spec fn Product.are_fitting(self, start: Assignment, at: Size, positions: [Size]) -> Bool {
+  at < @operands.size
+    and positions.all_distinct(position => position)
+    and @operands[at].has_indexes_within(@dimension)
+    and every position: Size { positions.has(position) == @fits(start, at, position) }
+}
+
+proof fn Product.group_fits(self, lookup: Lookup, at: Size, start: Assignment, positions: [Size]) {
+  require at < @operands.size, @is_lookup(lookup, at)
+  require positions
+    == group_at(lookup.groups, picked(index_at(@operands[at].letters, start), lookup.slots))
+  claim @are_fitting(start, at, positions)
+
+  prove every position: Size { positions.has(position) == @fits(start, at, position) } by {
+    same_picks(
+      index_in(@operands[at].table, position),
+      index_at(@operands[at].letters, start),
+      lookup.slots,
+    )
+  }
+}
+
+proof fn same_picks(first: [Size], second: [Size], slots: [Size]) {
+  claim (picked(first, slots) == picked(second, slots))
+    == every slot in slots { (first.get(slot) else 0) == (second.get(slot) else 0) }
+}
+
+spec fn is_extended(next: Assignment, start: Assignment, letters: [Letter], index: [Size]) -> Bool {
+  index_at(letters, next) == index
+    and every letter: Letter { letters.has(letter) or next[letter] == start[letter] }
+}
+
+proof fn Product.next_fits(self, start: Assignment, at: Size, position: Size, next: Assignment) {
+  require at < @operands.size, @fits(start, at, position), is_within(start, @dimension)
+  require is_extended(next, start, @operands[at].letters, index_in(@operands[at].table, position))
+  claim is_within(next, @dimension) and agree(start, next, @operands[..at], [])
+  claim product_of(@operands[..at + 1], next) == product_of(@operands[..at], start)
+    .times(@operands[at].table.nonzero.value_at(position).exact())
+
+  same_product(@operands[..at], start, next)
+}
+
+// Why each term that isn't zero is added once.
+
+// The terms that agree with `start` on the first `at` operands. If there are `positions`, they
+// also have one of those components of the next operand.
+spec data Terms { start: Assignment, at: Int, positions: List<Size>? }
+
+spec fn terms_from(start: Assignment, at: Int) -> Terms { Terms { start, at, positions: none } }
+
+spec fn terms_through(start: Assignment, at: Int, positions: [Size]) -> Terms {
+  Terms { start, at, positions }
+}
+
+spec fn Product.is_among(self, terms: Terms, assignment: Assignment) -> Bool {
+  0 <= terms.at <= @operands.size
+    and agree(terms.start, assignment, @operands[..terms.at], [])
+    and if terms.positions is some(positions) {
+      @operands.get(terms.at) is some(operand) and any position in positions {
+        index_in(operand.table, position) == index_at(operand.letters, assignment)
+      }
+    }
+}
+
+spec fn Product.term(self, terms: Terms, assignment: Assignment) -> Rational {
+  opaque
+  if @is_among(terms, assignment) { product_of(@operands, assignment) } else { Rational.zero() }
+}
+
+// This is `sum_over` with only some of its terms.
+spec fn Product.subtotal(self, terms: Terms, summed: [Letter], assignment: Assignment) -> Rational {
+  decreases summed.size
+
+  letter = summed.first() else return @term(terms, assignment)
+  sum_of(
+    range_list(0, @dimension)
+      .map(k => @subtotal(terms, summed[1..], assigned(assignment, letter, k)))
+  )
+}
+
+// The part of a subtotal in which the outermost letter stands for `k`.
+spec fn Product.slice(
+  self,
+  terms: Terms,
   summed: [Letter],
-  first: Assignment,
-  second: Assignment,
-  dimension: Size,
+  assignment: Assignment,
+  k: Size,
+) -> Rational {
+  letter = summed.first() else return Rational.zero()
+  @subtotal(terms, summed[1..], assigned(assignment, letter, k))
+}
+
+proof fn Product.as_slices(self, terms: Terms, summed: [Letter], assignment: Assignment) {
+  require summed.size > 0
+  claim @subtotal(terms, summed, assignment)
+    == total(@dimension, k => @slice(terms, summed, assignment, k))
+
+  slices = range_list(0, @dimension)
+    .map(k => @subtotal(terms, summed[1..], assigned(assignment, summed[0], k)))
+  rational.sum_is_total(slices, @dimension, k => @slice(terms, summed, assignment, k))
+}
+
+proof fn Product.nothing_is_chosen(
+  self,
+  start: Assignment,
+  summed: [Letter],
+  assignment: Assignment,
 ) {
-  require agree(first, second, operands, summed)
-  claim sum_over(operands, summed, first, dimension)
-    == sum_over(operands, summed, second, dimension)
+  claim @subtotal(terms_from(start, 0), summed, assignment)
+    == sum_over(@operands, summed, assignment, @dimension)
   decreases summed.size
 
   if summed.first() is some(letter) {
-    rest = summed[1..]
+    axes = range_list(0, @dimension)
+    ours =
+      axes.map(k => @subtotal(terms_from(start, 0), summed[1..], assigned(assignment, letter, k)))
+    whole =
+      axes.map(k => sum_over(@operands, summed[1..], assigned(assignment, letter, k), @dimension))
+    prove every k in 0..@dimension { ours[k] == whole[k] } by {
+      @nothing_is_chosen(start, summed[1..], assigned(assignment, letter, k))
+    }
+  }
+}
+
+proof fn Product.no_terms(self, terms: Terms, summed: [Letter], assignment: Assignment) {
+  require every other: Assignment { @term(terms, other) == Rational.zero() }
+  claim @subtotal(terms, summed, assignment) == Rational.zero()
+  decreases summed.size
+
+  if summed.first() is some(letter) {
+    prove every k: Size { @slice(terms, summed, assignment, k) == Rational.zero() } by {
+      @no_terms(terms, summed[1..], assigned(assignment, letter, k))
+    }
+
+    @as_slices(terms, summed, assignment)
+    rational.total_of_zeros(@dimension, k => @slice(terms, summed, assignment, k))
+  }
+}
+
+proof fn Product.terms_add_up(
+  self,
+  both: Terms,
+  first: Terms,
+  second: Terms,
+  summed: [Letter],
+  assignment: Assignment,
+) {
+  require every other: Assignment {
+    @term(both, other) == @term(first, other).plus(@term(second, other))
+  }
+
+  claim @subtotal(both, summed, assignment)
+    == @subtotal(first, summed, assignment).plus(@subtotal(second, summed, assignment))
+  decreases summed.size
+
+  if summed.first() is some(letter) {
     prove every k: Size {
-      sum_over(operands, rest, assigned(first, letter, k), dimension)
-        == sum_over(operands, rest, assigned(second, letter, k), dimension)
+      @slice(both, summed, assignment, k)
+        == @slice(first, summed, assignment, k).plus(@slice(second, summed, assignment, k))
     } by {
-      same_sum(operands, rest, assigned(first, letter, k), assigned(second, letter, k), dimension)
+      @terms_add_up(both, first, second, summed[1..], assigned(assignment, letter, k))
     }
 
-    rational.total_same(
-      dimension,
-      k => sum_over(operands, rest, assigned(first, letter, k), dimension),
-      k => sum_over(operands, rest, assigned(second, letter, k), dimension),
+    @as_slices(both, summed, assignment)
+    @as_slices(first, summed, assignment)
+    @as_slices(second, summed, assignment)
+    rational.total_of_sums(
+      @dimension,
+      k => @slice(first, summed, assignment, k),
+      k => @slice(second, summed, assignment, k),
+      k => @slice(both, summed, assignment, k),
     )
-  } else {
-    same_product(operands, first, second)
   }
 }
 
-// Why loops can be skipped.
-
-spec fn Operand.fits(self, index: [Size], assignment: Assignment, open: [Letter]) -> Bool {
-  index.size == @letters.size
-    and every slot, letter in @letters { open.has(letter) or index[slot] == assignment[letter] }
-}
-
-spec fn Operand.is_covered(
-  self,
-  indexes: [[Size]],
-  assignment: Assignment,
-  open: [Letter],
-) -> Bool {
-  every index, _ in @table.nonzero {
-    if @fits(index, assignment, open) { indexes.has(index) }
-  }
-}
-
-spec fn Product.is_covered(self, matches: Matches, assignment: Assignment, open: [Letter]) -> Bool {
-  matches.size == @operands.size
-    and every at, operand in @operands { operand.is_covered(matches[at], assignment, open) }
-}
-
-spec fn Operand.is_narrowed(
-  self,
-  before: [[Size]],
-  after: [[Size]],
-  letter: Letter,
-  coordinate: Size,
-) -> Bool {
-  every index in before {
-    after.has(index) or (@letters.find(letter) is some(slot) and index.get(slot) != coordinate)
-  }
-}
-
-spec fn Product.is_narrowed(
-  self,
-  before: Matches,
-  after: Matches,
-  letter: Letter,
-  coordinate: Size,
-) -> Bool {
-  before.size == @operands.size
-    and after.size == @operands.size
-    and every at, operand in @operands {
-      operand.is_narrowed(before[at], after[at], letter, coordinate)
+proof fn Product.one_term(self, start: Assignment, summed: [Letter], assignment: Assignment) {
+  require is_within(start, @dimension), summed.all_distinct(letter => letter)
+  require every letter in summed { is_mentioned(@operands, letter) }
+  claim @subtotal(terms_from(start, @operands.size), summed, assignment)
+    == if agree(start, assignment, @operands, summed) {
+      product_of(@operands, start)
+    } else {
+      Rational.zero()
     }
-}
 
-proof fn Product.stays_covered(
-  self,
-  before: Matches,
-  after: Matches,
-  assignment: Assignment,
-  open: [Letter],
-  rest: [Letter],
-  coordinate: Size,
-) {
-  require open.size > 0, rest == open[1..], not rest.has(open[0])
-  require @is_covered(before, assignment, open), @is_narrowed(before, after, open[0], coordinate)
-  claim @is_covered(after, assigned(assignment, open[0], coordinate), rest)
+  decreases summed.size
 
-  next = assigned(assignment, open[0], coordinate)
-  prove every at, operand in @operands { operand.is_covered(after[at], next, rest) } by {
-    operand.stays_covered(before[at], after[at], assignment, open, coordinate)
+  terms = terms_from(start, @operands.size)
+  does_agree = agree(start, assignment, @operands, summed)
+  if summed.first() is some(letter) {
+    prove every k: Size {
+      @slice(terms, summed, assignment, k)
+        == if does_agree and k == start[letter] {
+          product_of(@operands, start)
+        } else {
+          Rational.zero()
+        }
+    } by {
+      prove agree(start, assigned(assignment, letter, k), @operands, summed[1..])
+        == (does_agree and k == start[letter])
+      @one_term(start, summed[1..], assigned(assignment, letter, k))
+    }
+
+    @as_slices(terms, summed, assignment)
+    rational.total_of_one_term(@dimension, k => @slice(terms, summed, assignment, k), start[letter])
+  } else if does_agree {
+    same_product(@operands, start, assignment)
   }
 }
 
-proof fn Operand.stays_covered(
+spec fn Product.gain_at(
   self,
-  before: [[Size]],
-  after: [[Size]],
+  table: Sparse,
+  before: Sparse,
+  terms: Terms,
   assignment: Assignment,
-  open: [Letter],
-  coordinate: Size,
+) -> Bool {
+  index = index_at(@free, assignment)
+  table.exact(index) == before.exact(index).plus(@subtotal(terms, @summed, assignment))
+}
+
+spec fn Product.has_gained(self, table: Sparse, before: Sparse, terms: Terms) -> Bool {
+  every assignment: Assignment { @gain_at(table, before, terms, assignment) }
+}
+
+proof fn Product.gains_one_term(self, table: Sparse, before: Sparse, start: Assignment) {
+  spec index = index_at(@free, start)
+
+  require is_within(start, @dimension)
+  require table.exact(index) == before.exact(index).plus(product_of(@operands, start))
+  require every other: Index { other == index or table.exact(other) == before.exact(other) }
+
+  claim @has_gained(table, before, terms_from(start, @operands.size))
+
+  prove every assignment: Assignment {
+    @gain_at(table, before, terms_from(start, @operands.size), assignment)
+  } by {
+    @one_term(start, @summed, assignment)
+    @index_decides(start, assignment)
+    rational.units(before.exact(index_at(@free, assignment)))
+  }
+}
+
+proof fn Product.index_decides(self, first: Assignment, second: Assignment) {
+  claim agree(first, second, @operands, @summed)
+    == (index_at(@free, first) == index_at(@free, second))
+
+  same_index(@free, first, second)
+}
+
+proof fn same_index(letters: [Letter], first: Assignment, second: Assignment) {
+  claim (index_at(letters, first) == index_at(letters, second))
+    == every letter in letters { first[letter] == second[letter] }
+}
+
+proof fn Product.gains_nothing(self, table: Sparse, start: Assignment, at: Size) {
+  claim @has_gained(table, table, terms_through(start, at, []))
+
+  prove every assignment: Assignment {
+    @gain_at(table, table, terms_through(start, at, []), assignment)
+  } by {
+    @no_terms(terms_through(start, at, []), @summed, assignment)
+    rational.units(table.exact(index_at(@free, assignment)))
+  }
+}
+
+proof fn Product.gains_add_up(
+  self,
+  table: Sparse,
+  middle: Sparse,
+  before: Sparse,
+  both: Terms,
+  first: Terms,
+  second: Terms,
 ) {
-  require open.size > 0, not open[1..].has(open[0])
-  require @is_covered(before, assignment, open), @is_narrowed(before, after, open[0], coordinate)
-  claim @is_covered(after, assigned(assignment, open[0], coordinate), open[1..])
+  require @has_gained(middle, before, first), @has_gained(table, middle, second)
+  require every other: Assignment { @is_split(both, first, second, other) }
+  claim @has_gained(table, before, both)
+
+  prove every other: Assignment {
+    @term(both, other) == @term(first, other).plus(@term(second, other))
+  } by {
+    prove @is_split(both, first, second, other)
+    rational.units(product_of(@operands, other))
+    rational.units(Rational.zero())
+  }
+
+  prove every assignment: Assignment { @gain_at(table, before, both, assignment) } by {
+    prove @gain_at(middle, before, first, assignment)
+      and @gain_at(table, middle, second, assignment)
+    @terms_add_up(both, first, second, @summed, assignment)
+    rational.plus_associative(
+      before.exact(index_at(@free, assignment)),
+      @subtotal(first, @summed, assignment),
+      @subtotal(second, @summed, assignment),
+    )
+  }
+}
+
+// Unless this term is zero, it's among `both` just when it's among exactly one of the others.
+spec fn Product.is_split(
+  self,
+  both: Terms,
+  first: Terms,
+  second: Terms,
+  assignment: Assignment,
+) -> Bool {
+  (is_first, is_second) = (@is_among(first, assignment), @is_among(second, assignment))
+  product_of(@operands, assignment) == Rational.zero()
+    or (@is_among(both, assignment) == (is_first or is_second) and not (is_first and is_second))
+}
+
+proof fn Product.gains_more(
+  self,
+  table: Sparse,
+  middle: Sparse,
+  before: Sparse,
+  start: Assignment,
+  at: Size,
+  positions: [Size],
+  count: Size,
+  next: Assignment,
+) {
+  require count < positions.size, @are_fitting(start, at, positions)
+  require agree(start, next, @operands[..at], [])
+  require index_at(@operands[at].letters, next) == index_in(@operands[at].table, positions[count])
+  require @has_gained(middle, before, terms_through(start, at, positions[..count]))
+  require @has_gained(table, middle, terms_from(next, at + 1))
+  claim @has_gained(table, before, terms_through(start, at, positions[..count + 1]))
+
+  operand = @operands[at]
+  index = index_in(operand.table, positions[count])
+  first = terms_through(start, at, positions[..count])
+  second = terms_from(next, at + 1)
+  both = terms_through(start, at, positions[..count + 1])
+  prove every done in positions[..count] { index_in(operand.table, done) != index }
+  prove every other: Assignment { @is_split(both, first, second, other) } by {
+    same_index(operand.letters, next, other)
+    prove @is_among(second, other)
+      == (agree(start, other, @operands[..at], []) and index_at(operand.letters, other) == index)
+  }
+
+  @gains_add_up(table, middle, before, both, first, second)
+}
+
+proof fn Product.gains_no_more(
+  self,
+  table: Sparse,
+  before: Sparse,
+  start: Assignment,
+  at: Size,
+  positions: [Size],
+  count: Size,
+) {
+  require count < positions.size, at < @operands.size
+  require every other: Assignment {
+    index_at(@operands[at].letters, other) != index_in(@operands[at].table, positions[count])
+  }
+
+  require @has_gained(table, before, terms_through(start, at, positions[..count]))
+  claim @has_gained(table, before, terms_through(start, at, positions[..count + 1]))
+
+  first = terms_through(start, at, positions[..count])
+  both = terms_through(start, at, positions[..count + 1])
+  @gains_nothing(table, start, at)
+  @gains_add_up(table, table, before, both, first, terms_through(start, at, []))
+}
+
+proof fn Product.gains_all(
+  self,
+  table: Sparse,
+  before: Sparse,
+  start: Assignment,
+  at: Size,
+  positions: [Size],
+) {
+  require @are_fitting(start, at, positions),
+    @has_gained(table, before, terms_through(start, at, positions))
+  claim @has_gained(table, before, terms_from(start, at))
+
+  (found, nothing) = (terms_through(start, at, positions), terms_through(start, at, []))
+  prove every other: Assignment { @is_split(terms_from(start, at), found, nothing, other) } by {
+    @others_are_zero(start, at, positions, other)
+  }
+
+  @gains_nothing(table, start, at)
+  @gains_add_up(table, table, before, terms_from(start, at), found, nothing)
+}
+
+proof fn Product.others_are_zero(
+  self,
+  start: Assignment,
+  at: Size,
+  positions: [Size],
+  other: Assignment,
+) {
+  require @are_fitting(start, at, positions)
+  claim if agree(start, other, @operands[..at], []) {
+    @is_among(terms_through(start, at, positions), other)
+      or product_of(@operands, other) == Rational.zero()
+  }
+
+  operand = @operands[at]
+  if operand.table.nonzero.position(index_at(operand.letters, other)) is some(position) {
+    prove index_in(operand.table, position) == index_at(operand.letters, other)
+    prove if agree(start, other, @operands[..at], []) {
+      @fits(start, at, position) and positions.has(position)
+    }
+  } else {
+    zero_factor(@operands, at, other)
+  }
 }
 
 proof fn zero_factor(operands: [Operand], at: Int, assignment: Assignment) {
@@ -168,84 +529,6 @@ proof fn zero_factor(operands: [Operand], at: Int, assignment: Assignment) {
   rational.units(operands[last].at(assignment))
   rational.units(product_of(operands[..last], assignment))
   if at < last { zero_factor(operands[..last], at, assignment) }
-}
-
-proof fn Product.nothing_to_add(
-  self,
-  matches: Matches,
-  start: Assignment,
-  open: [Letter],
-  assignment: Assignment,
-  summed: [Letter],
-) {
-  require @is_covered(matches, start, open), matches.any(indexes => indexes.is_empty())
-  require agree(start, assignment, @operands, open), every letter in summed { open.has(letter) }
-  claim sum_over(@operands, summed, assignment, @dimension) == Rational.zero()
-  decreases summed.size
-
-  if summed.first() is some(letter) {
-    rest = summed[1..]
-    prove every k: Size {
-      sum_over(@operands, rest, assigned(assignment, letter, k), @dimension) == Rational.zero()
-    } by {
-      @nothing_to_add(matches, start, open, assigned(assignment, letter, k), rest)
-    }
-
-    as_total(@operands, summed, assignment, @dimension)
-    rational.total_of_zeros(
-      @dimension,
-      k => sum_over(@operands, rest, assigned(assignment, letter, k), @dimension),
-    )
-  } else if matches.find_where(indexes => indexes.is_empty()) is some(at) {
-    operand = @operands[at]
-    prove every letter in operand.letters { is_mentioned(@operands, letter) }
-    zero_factor(@operands, at, assignment)
-  }
-}
-
-// Why every component is filled in.
-
-spec fn Product.at(self, assignment: Assignment) -> Rational {
-  sum_over(@operands, @summed, assignment, @dimension)
-}
-
-spec fn Product.only_improves(self, table: Sparse, before: Sparse) -> Bool {
-  every assignment: Assignment {
-    index = index_at(@free, assignment)
-    table.exact(index) == before.exact(index) or table.exact(index) == @at(assignment)
-  }
-}
-
-spec fn Product.is_done(self, table: Sparse, assignment: Assignment) -> Bool {
-  table.exact(index_at(@free, assignment)) == @at(assignment) or @at(assignment) == Rational.zero()
-}
-
-// Some choice of the `open` letters gives the free letters of `other`.
-spec fn Product.leads_to(self, start: Assignment, open: [Letter], other: Assignment) -> Bool {
-  opaque
-  is_within(other, @dimension)
-    and every letter in @free { open.has(letter) or start[letter] == other[letter] }
-}
-
-proof fn Product.nothing_to_fill(self, matches: Matches, start: Assignment, open: [Letter]) {
-  require @is_covered(matches, start, open + @summed), matches.any(indexes => indexes.is_empty())
-  claim every other: Assignment {
-    if @leads_to(start, open, other) { @at(other) == Rational.zero() }
-  } by {
-    @nothing_to_add(matches, start, open + @summed, other, @summed)
-  }
-}
-
-proof fn Product.index_decides(self, start: Assignment) {
-  claim every other: Assignment {
-    if @leads_to(start, [], other) { index_at(@free, other) == index_at(@free, start) }
-  }
-
-  claim every other: Assignment {
-    if index_at(@free, other) == index_at(@free, start) { @at(other) == @at(start) }
-  } by {
-    same_sum(@operands, @summed, other, start, @dimension)
-  }
 }
 
 // Why a pair of operands can be summed first.
