@@ -246,5 +246,24 @@ class Contraction(unittest.TestCase):
             "in.curv: no contradictions in 4 tables\nin.curv: equation 1 holds at 1 of 1 point\n",
         )
 
+    def test_a_hodge_dual_in_nine_dimensions(self):
+        """The raised form's components are minors of the inverse metric."""
+        write_forms(NINE)
+        axes, k = list(range(9)), [-NINE[0], *NINE[1:]]
+        inverse = {(a, b): (a == b) * (1 if a else -1) - k[a] * k[b] for a, b in product(axes, axes)}
+        dual = {}
+        for index in permutations(axes, 4):
+            rest = [axis for axis in axes if axis not in index]
+            dual[index] = sign([*index, *rest]) * determinant(inverse, rest, axes[:5])
+
+        for factors in [
+            ("eps[a,b,c,d,e,f,g,h,i]", "F[^e,^f,^g,^h,^i]"),
+            ("eps[a,b,c,d,^e,^f,^g,^h,^i]", "F[e,f,g,h,i]"),
+            ("eps[a,b,c,d,^e,f,^g,h,^i]", "F[e,^f,g,^h,i]"),
+        ]:
+            for first, second in permutations(factors):
+                printed = run("contract", "--nonzero", f"1/120 {first} {second}")
+                self.assertEqual(printed.stdout.splitlines(), nonzero_lines(dual))
+
 
 unittest.main()
