@@ -1,3 +1,4 @@
+import tasks
 import ./parser
 import ./spacetime { derive }
 
@@ -58,4 +59,75 @@ test "a sum's terms are multiplied out and added, from the heights that are stor
   sum = Sum.parse(text)
   found = survey(spacetime, conventions, sum.factors())
   expect "{found.sites[0].evaluate(sum).value([])}" == expected
+}
+
+// None of this metric's components is zero, so each index that's moved on `eps` multiplies its
+// size.
+fn forms() -> Spacetime {
+  var metric = ""
+  for row in 0..7 {
+    for column in 0..7 {
+      metric.add("[{row},{column}] = {if row == column { 2 } else { 1 }}\n")
+    }
+  }
+
+  derive(parser.parse("""
+    curvature-components 1
+    spacetime Seven
+    coordinates 0 1 2 3 4 5 6
+    point p 0 0 0 0 0 0 0
+    tensor g ab
+    at p
+    {metric}
+    tensor F abcde
+    symmetry abcde = -bacde
+    symmetry abcde = bcdea
+    at p
+    [0,1,2,3,4] = 1
+    tensor eps abcdefg
+    symmetry abcdefg = -bacdefg
+    symmetry abcdefg = bcdefga
+    at p
+    [0,1,2,3,4,5,6] = 1
+    end
+    """))
+}
+
+// The limit allows a few copies of `eps` as it's stored.
+fn in_little_memory(text: Str, stored: [Text]) -> Sparse {
+  (spacetime, conventions, sum) = (forms(), Conventions(none, stored), Sum.parse(text))
+  tasks.isolated(limits: tasks.Limits { memory: 8 << 20 }, () => {
+    survey(spacetime, conventions, sum.factors()).sites[0].evaluate(sum)
+  })
+}
+
+// Makes a letter upper for each bit that's set.
+fn with_heights(word: Str, bits: Int) -> Text {
+  List
+    .filled_by(word.size, at => "{if (bits >> at) % 2 == 1 { "^" } else { "" }}{Char(word[at])}")
+    .join(",")
+}
+
+test "a dual takes little memory, whichever factor has each upper index and comes first" {
+  bits = each(0..32)
+  (eps, form) = ("eps[a,b,{with_heights("cdefg", bits)}]", "F[{with_heights("cdefg", 31 - bits)}]")
+  expect in_little_memory(each("{eps} {form}", "{form} {eps}"), [])
+    == in_little_memory("eps[a,b,c,d,e,f,g] F[^c,^d,^e,^f,^g]", [])
+}
+
+test "nor does it matter how its tables are stored, which free indices are upper, or if g is written" {
+  stored: List<Text> = [each("F[a,b,c,d,e]", "F[^a,^b,^c,^d,^e]", "eps[^a,^b,^c,^d,^e,^f,^g]")]
+  free = with_heights("ab", each(0..4))
+  text = each(
+    "eps[{free},^c,^d,^e,^f,^g] F[c,d,e,f,g]",
+    "eps[{free},c,d,e,f,g] g[^c,^h] g[^d,^i] g[^e,^j] g[^f,^k] g[^g,^l] F[h,i,j,k,l]",
+  )
+  expect in_little_memory(text, stored)
+    == in_little_memory("eps[{free},c,d,e,f,g] F[^c,^d,^e,^f,^g]", stored)
+}
+
+// The factor is 2! 5! over the metric's determinant, which is 8.
+test "the dual of a dual takes little memory, and gives back the form" {
+  twice = "eps[h,i,j,k,l,^a,^b] eps[a,b,^c,^d,^e,^f,^g] F[c,d,e,f,g]"
+  expect in_little_memory(twice, []) == in_little_memory("30 F[h,i,j,k,l]", [])
 }
