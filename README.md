@@ -49,6 +49,8 @@ A control character in a file's name is escaped on both outputs, as in `\x1b`, `
 
 The Kretschmann scalar above takes about 2 seconds at 1,000 Kerr points. `R[a,b,^c,^d] R[c,d,^e,^f] R[e,f,^a,^b]` takes 0.2 seconds at a point of a ten-dimensional sphere.
 
+A large, sparse table's summed indices are raised or lowered on the smaller factor, so it doesn't matter which one has the `^`. In nine dimensions, the Hodge dual `1/120 eps[a,b,c,d,^e,^f,^g,^h,^i] F[e,f,g,h,i]` takes under a second and 0.2 GB. Two Levi-Civita tensors with four free indices each take about 7 seconds with a flat metric.
+
 ## The format
 A file is UTF-8, and describes one spacetime. Its parts come in this order:
 

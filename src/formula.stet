@@ -2,14 +2,19 @@
 import ./fraction { Fraction }
 
 const alphabet = "abcdefghijklmnopqrstuvwxyzABCDEFGHIJKLMNOPQRSTUVWXYZ"
-pub const letter_count = 52
+pub const written_count = 52
 
 // A position in `alphabet`, so letters sort in the order of a result's slots.
+pub type WrittenLetter = Int where 0 <= it < written_count
+
+// Raising or lowering an index takes a spare letter. A term may have each written letter at both
+// heights, so there are two spares for each, which are numbered after them.
+pub const letter_count = 3 * written_count
 pub type Letter = Int where 0 <= it < letter_count
 
 pub type Height = lower | upper
 
-pub data Slot { letter: Letter, height: Height }
+pub data Slot { letter: WrittenLetter, height: Height }
 pub data Factor { tensor: Text, slots: List<Slot> }
 
 // The coefficient includes the term's sign.
@@ -32,10 +37,16 @@ spec fn are_in_order(slots: [Slot]) -> Bool {
 // free.
 pub spec fn are_sorted_out(slots: [Slot], free: [Slot], summed: [Letter]) -> Bool {
   summed.all_distinct(letter => letter)
-    and every letter: Letter { is_sorted_out(letter, slots, free, summed) }
+    and (every letter in summed { letter < written_count })
+    and every letter: WrittenLetter { is_sorted_out(letter, slots, free, summed) }
 }
 
-pub spec fn is_sorted_out(letter: Letter, slots: [Slot], free: [Slot], summed: [Letter]) -> Bool {
+pub spec fn is_sorted_out(
+  letter: WrittenLetter,
+  slots: [Slot],
+  free: [Slot],
+  summed: [Letter],
+) -> Bool {
   (below, above) = (Slot { letter, height: :lower }, Slot { letter, height: :upper })
   slots.count(slot => slot == below) <= 1
     and slots.count(slot => slot == above) <= 1
@@ -60,10 +71,10 @@ pub Slot is Shown {
 pub fn letters(slots: [Slot]) -> List<Letter> {
   claim result == letters_of(slots)
 
-  slots.map(slot => slot.letter)
+  slots.map(slot => Letter(slot.letter))
 }
 
-pub spec fn letters_of(slots: [Slot]) -> [Letter] { slots.map(slot => slot.letter) }
+pub spec fn letters_of(slots: [Slot]) -> [Letter] { slots.map(slot => Letter(slot.letter)) }
 
 pub fn Sum.factors(self) -> List<Factor> { @terms.flat_map(term => term.factors) }
 
@@ -96,7 +107,7 @@ pub fn Factor.parse(word: Str) -> Factor {
 
 fn parse_slot(text: Str) -> Slot? {
   [character] = text.trim_prefix("^").bytes else return none
-  letter = try Letter.of(try alphabet.bytes.find(character))
+  letter = try WrittenLetter.of(try alphabet.bytes.find(character))
   Slot { letter, height: if text.starts_with("^") { :upper } else { :lower } }
 }
 
@@ -137,10 +148,12 @@ fn sort_letters(slots: [Slot]) -> (List<Slot>, List<Letter>) {
   }
 
   var free = List<Slot>(), summed = List<Letter>()
-  for letter in 0..letter_count {
+  for letter in 0..written_count {
     invariant are_in_order(free) and every slot in free { slot.letter < letter }
     invariant summed.all_distinct(done => done) and every done in summed { done < letter }
-    invariant every done: Letter { done >= letter or is_sorted_out(done, slots, free, summed) }
+    invariant every done: WrittenLetter {
+      done >= letter or is_sorted_out(done, slots, free, summed)
+    }
 
     (below, above) = (Slot { letter, height: :lower }, Slot { letter, height: :upper })
     match (slots.count(slot => slot == below), slots.count(slot => slot == above)) {

@@ -1,4 +1,4 @@
-// Lowers an index by one point's metric, or raises it by the exact inverse.
+// One point's metric, which lowers an index, and its exact inverse, which raises one.
 part proofs/metric
 
 import ./formula { Height }
@@ -79,7 +79,8 @@ pub spec fn is_image(
   }
 }
 
-pub spec fn Metric.matrix(self, height: Height) -> Sparse {
+// The matrix that moves an index to this height, from the other.
+pub fn Metric.matrix(self, height: Height) -> read Sparse {
   match height {
     :lower => @components
     :upper => @inverse
@@ -90,6 +91,7 @@ pub spec fn Metric.matrix(self, height: Height) -> Sparse {
 pub proof fn Metric.moves_back(
   self,
   table: Sparse,
+  halfway: Sparse,
   slot: Size,
   there: Height,
   back: Height,
@@ -97,9 +99,8 @@ pub proof fn Metric.moves_back(
 ) {
   require there != back, slot < index.size, index[slot] < @dimension
   require index.size <= 1 << 48  // No list in a program is longer.
-  claim if @moved(table, slot, there) returns halfway {
-    if @moved(halfway, slot, back) returns restored { restored.exact(index) == table.exact(index) }
-  }
+  require is_image(halfway, table, slot, @matrix(there), @dimension)
+  claim image(halfway, slot, @matrix(back), @dimension, index) == table.exact(index)
 
   trip = RoundTrip {
     table,
@@ -110,7 +111,7 @@ pub proof fn Metric.moves_back(
     index,
   }
 
-  if @moved(table, slot, there) returns halfway { trip.comes_back(halfway) }
+  trip.comes_back(halfway)
 }
 
 pub table Flaw | description: Str {
@@ -160,16 +161,6 @@ fn is_identity(matrix: Sparse, dimension: Size) -> Bool {
   }
 
   true
-}
-
-// Moves the index in one of a table's slots to this height, from the other.
-pub fn Metric.moved(self, table: Sparse, slot: Size, height: Height) -> Sparse {
-  claim is_image(result, table, slot, @matrix(height), @dimension)
-
-  match height {
-    :lower => transformed(table, slot, @components, @dimension)
-    :upper => transformed(table, slot, @inverse, @dimension)
-  }
 }
 
 // Multiplies one slot of a table by a matrix.

@@ -1,9 +1,25 @@
+import ./formula { Letter }
+import ./product { Operand }
 import ./small_tables { Axis, Sixths, Small, over, table_of }
 
 fn matrix_of(sixths: [Int; 9]) -> Sparse {
   var matrix = Sparse.zeros()
   for at, value in sixths { matrix.set([at / 3, at % 3], over(value, 6)) }
   matrix
+}
+
+// Moves the index in one slot as a sum does, by contracting the table with the matrix.
+fn Metric.moved(self, table: Sparse, slot: Size, height: Height, rank: Size = 2) -> Sparse {
+  free = List.filled_by(rank, at => Letter(at))
+  spare = Letter(rank)
+  operands: List<Operand> = [
+    Operand {
+      letters: free.map(letter => if letter == slot { spare } else { letter }),
+      table: Frozen.of(table),
+    },
+    Operand { letters: [free[slot], spare], table: Frozen.of(@matrix(height)) },
+  ]
+  product.contract(operands, [spare], free, @dimension)
 }
 
 test "a metric with zeros on its diagonal has an inverse" {
@@ -35,6 +51,6 @@ test "raising and lowering undo each other" (upper: [Sixths; 6], values: Small<3
   [a, b, c, d, e, f] = upper
   metric = Metric(matrix_of([a, b, c, b, d, e, c, e, f]), 3) catch :singular { return }
   table = table_of(values)
-  expect metric.moved(metric.moved(table, slot, :upper), slot, :lower) == table
-  expect metric.moved(metric.moved(table, slot, :lower), slot, :upper) == table
+  expect metric.moved(metric.moved(table, slot, :upper, 3), slot, :lower, 3) == table
+  expect metric.moved(metric.moved(table, slot, :lower, 3), slot, :upper, 3) == table
 }

@@ -1,7 +1,7 @@
 // Multiplies tables whose slots have letters, and sums over the repeated ones.
 part proofs/product
 
-import ./formula { Letter, letter_count }
+import ./formula { Letter, letter_count, written_count }
 import ./fraction { Fraction }
 import ./rational { Rational, sum_of, total }
 import ./sparse { Sparse }
@@ -72,8 +72,7 @@ pub spec fn is_mentioned(operands: [Operand], letter: Letter) -> Bool {
 }
 
 // Returns the product, with a slot for each free letter. A loop over all the letters at once would
-// be too slow, so it sums a pair of operands at a time, and picks the pair with the smallest
-// result.
+// be too slow, so it sums a pair of operands at a time, in the order of `priority`.
 pub fn contract(
   take operands: List<Operand>,
   take summed: List<Letter>,
@@ -89,7 +88,7 @@ pub fn contract(
     }
   }
 
-  while summed.min_by(letter => rank_after(letter, operands)) is some(chosen) {
+  while summed.min_by(letter => priority(letter, operands, dimension)) is some(chosen) {
     invariant are_letters_of(operands, summed, free)
     invariant every assignment: Assignment {
       if is_within(assignment, dimension) {
@@ -115,11 +114,32 @@ pub fn contract(
   Product { operands, summed, free, dimension }.table()
 }
 
-// How many slots are left once the operands that have this letter are contracted.
-fn rank_after(chosen: Letter, operands: [Operand]) -> Int {
+// The pair that takes the fewest terms goes first, so an index is moved on the smaller table. But
+// before that, a table that can't fill in much has its indices moved as they were written, which
+// often cancels most of it, as in R[a,b,^c,^d]. Such a move joins it to a matrix by a spare letter.
+fn priority(chosen: Letter, operands: [Operand], dimension: Size) -> F64 {
   pair = operands.filter(operand => operand.letters.has(chosen))
+  is_move = chosen >= written_count and pair.any(operand => operand.letters.size == 2)
+  if is_move and pair.all(operand => operand.is_dense(dimension)) { return 0.0 }
+  most_terms(pair, dimension)
+}
+
+// Riemann's tensor usually passes this test, and Levi-Civita's fails it from five dimensions up.
+fn Operand.is_dense(self, dimension: Size) -> Bool {
+  F64(@table.nonzero.size) >= F64(dimension).powi(@letters.size - 2)
+}
+
+// Each component of one operand meets at most one of the other's for each choice of the letters
+// that it lacks.
+fn most_terms(pair: [Operand], dimension: Size) -> F64 {
   letters = pair.flat_map(operand => operand.letters)
-  letters.count(letter => letters.count(other => other == letter) == 1)
+  var most = F64.infinity()
+  for operand in pair {
+    lacking = letters.count(letter => not operand.letters.has(letter))
+    most = min(most, F64(operand.table.nonzero.size) * F64(dimension).powi(lacking))
+  }
+
+  most
 }
 
 fn mentions(operands: [Operand], letter: Letter) -> Bool {

@@ -2,7 +2,9 @@
 part meaning, proofs/site
 
 import ./conventions { Conventions }
-import ./formula { Equation, Factor, Height, Letter, Slot, Sum, Term, letters, letters_of }
+import ./formula {
+  Equation, Factor, Height, Letter, Slot, Sum, Term, letters, letters_of, slots_of, written_count,
+}
 import ./fraction { Fraction }
 import ./listing { label }
 import ./metric { Flaw, Metric }
@@ -133,10 +135,15 @@ pub fn Site.evaluate(self, sum: Sum) -> Sparse {
   for at, term in sum.terms {
     invariant @is_table_of(total, sum.free, sum.terms[..at])
 
-    operands = term.factors.map(factor => @operand(factor))
-    proof letters_are_known(sum, term, operands)
-    proof @operands_give_the_term(term, operands)
-    table = product.contract(operands, term.summed, letters(sum.free), @dimension())
+    network = @term_network(term.factors)
+    proof letters_are_known(sum, term, network)
+    proof @network_gives_the_term(term, network)
+    table = product.contract(
+      network.operands,
+      term.summed + network.spares,
+      letters(sum.free),
+      @dimension(),
+    )
     proof rational.units(term.coefficient.exact())
     proof rational.units(Rational.zero())
     total.add(term.coefficient, table)
@@ -145,23 +152,63 @@ pub fn Site.evaluate(self, sum: Sum) -> Sparse {
   total
 }
 
-// Returns a factor's table, with its indices at the heights that were written.
-fn Site.operand(self, factor: Factor) -> Operand {
-  claim @stands_for(result, factor)
+// Tables as they're stored, with the metric or its inverse for each index that's moved, so that
+// T[^a,b] is T[x,b] g[^a,^x], summed over a spare letter x. Moving an index can fill in a large
+// table, and this leaves `product.contract` free to move it on a smaller one.
+data Network { operands: List<Operand>, spares: List<Letter> }
 
-  var table = @stored(factor.tensor)
-  for at, slot in factor.slots {
-    invariant @has_heights(table, factor, at)
+fn Site.term_network(self, factors: [Factor]) -> Network {
+  claim result.has_letters(letters_of(slots_of(factors)), written_count)
+  claim @gives_product(result, factors)
 
-    if slot.height == @conventions.stored_height(factor.tensor, at) { continue }
+  var network = Network { operands: [], spares: [] }
+  for at, factor in factors {
+    invariant network.has_letters(letters_of(slots_of(factors[..at])), written_count)
+    invariant @gives_product(network, factors[..at])
 
-    metric = @metric else panic("the survey was for this factor")
-    spec before = table
-    table = metric.moved(table, at, slot.height)
-    proof @one_more_height(before, table, factor, at)
+    first_spare = written_count + network.spares.size
+    more = @factor_network(factor.tensor, factor.slots, letters(factor.slots), first_spare)
+    spec earlier = network
+    network.operands.extend(more.operands)
+    network.spares.extend(more.spares)
+    proof @one_more_factor(factors[..at + 1], earlier, more, network)
   }
 
-  Operand { letters: letters(factor.slots), table: Frozen.of(table) }
+  network
+}
+
+// The tensor has the letters in `named`, with its first indices at the heights of `slots` and the
+// rest as stored.
+fn Site.factor_network(
+  self,
+  tensor: Str,
+  slots: [Slot],
+  named: [Letter],
+  first_spare: Int,
+) -> Network {
+  proved require slots.size <= named.size and every letter in named { letter < first_spare }
+  claim result.has_letters(named, first_spare)
+  claim @gives_factor(result, tensor, slots, named)
+
+  last = slots.last() else {
+    stored = Operand { letters: copy named, table: Frozen.of(@stored(tensor)) }
+    proof product.alone(stored)
+    return Network { operands: [stored], spares: [] }
+  }
+
+  at = slots.size - 1
+  if last.height == @conventions.stored_height(tensor, at) {
+    return @factor_network(tensor, slots[..at], named, first_spare)
+  }
+
+  metric = @metric else panic("the survey was for this factor")
+  spare = Letter(first_spare)
+  matrix = Operand { letters: [named[at], spare], table: Frozen.of(metric.matrix(last.height)) }
+  var renamed = copy named
+  renamed[at] = spare
+  rest = @factor_network(tensor, slots[..at], renamed, spare + 1)
+  proof @one_more_move(Move { tensor, slots, named, spare, matrix, rest })
+  Network { operands: [matrix] + rest.operands, spares: [spare] + rest.spares }
 }
 
 fn Site.stored(self, tensor: Str) -> Sparse {

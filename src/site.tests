@@ -61,6 +61,19 @@ test "a sum's terms are multiplied out and added, from the heights that are stor
   expect "{found.sites[0].evaluate(sum).value([])}" == expected
 }
 
+test "a term may move both indices of all 52 letters" {
+  text = "abcdefghijklmnopqrstuvwxyz".bytes.map(byte => {
+    (small, capital) = (Char(byte), Char(byte.upper_ascii()))
+    "w[{small}] g[^{small},^{capital}] w[{capital}]"
+  })
+
+  spacetime = derive(parser.parse(plane))
+  conventions = Conventions(none, ["w[^a]"])
+  sum = Sum.parse(text.join(" "))
+  found = survey(spacetime, conventions, sum.factors())
+  expect "{found.sites[0].evaluate(sum).value([])}" == "3787675244106352329254150390625"  // 15^26
+}
+
 // None of this metric's components is zero, so each index that's moved on `eps` multiplies its
 // size.
 fn forms() -> Spacetime {

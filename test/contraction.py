@@ -222,6 +222,9 @@ class Contraction(unittest.TestCase):
         # Worked from left to right, this would hold 10^8 components.
         unhelpful_order = "g[^a,^e] g[^b,^f] g[^c,^g] g[^d,^h] R[a,b,c,d] R[e,f,g,h]"
         self.assertEqual(run("contract", unhelpful_order).stdout, "p: [] = 45/4\n")
+        # At these heights, nearly all of each factor cancels. Moving an index elsewhere would fill them in.
+        quintic = "R[a,b,^c,^d] R[c,e,^f,^g] R[d,f,^h,^i] R[g,h,^a,^j] R[i,j,^b,^e]"
+        self.assertEqual(run("contract", quintic).stdout, "p: [] = 1755/512\n")
 
     def test_two_levi_civita_tensors_in_nine_dimensions(self):
         write_forms(NINE)

@@ -48,6 +48,37 @@ proof fn same_product(operands: [Operand], first: Assignment, second: Assignment
   }
 }
 
+proof fn same_sum(
+  operands: [Operand],
+  summed: [Letter],
+  first: Assignment,
+  second: Assignment,
+  dimension: Size,
+) {
+  require agree(first, second, operands, summed)
+  claim sum_over(operands, summed, first, dimension)
+    == sum_over(operands, summed, second, dimension)
+  decreases summed.size
+
+  if summed.first() is some(letter) {
+    rest = summed[1..]
+    prove every k: Size {
+      sum_over(operands, rest, assigned(first, letter, k), dimension)
+        == sum_over(operands, rest, assigned(second, letter, k), dimension)
+    } by {
+      same_sum(operands, rest, assigned(first, letter, k), assigned(second, letter, k), dimension)
+    }
+
+    rational.total_same(
+      dimension,
+      k => sum_over(operands, rest, assigned(first, letter, k), dimension),
+      k => sum_over(operands, rest, assigned(second, letter, k), dimension),
+    )
+  } else {
+    same_product(operands, first, second)
+  }
+}
+
 // Why a lookup finds just the components that fit.
 
 spec fn index_in(table: Sparse, position: Int) -> [Size] {
@@ -529,6 +560,100 @@ proof fn zero_factor(operands: [Operand], at: Int, assignment: Assignment) {
   rational.units(operands[last].at(assignment))
   rational.units(product_of(operands[..last], assignment))
   if at < last { zero_factor(operands[..last], at, assignment) }
+}
+
+// Why separate sums can be written as one.
+
+pub proof fn alone(operand: Operand) {
+  claim every assignment: Assignment {
+    product_of([operand], assignment) == operand.at(assignment)
+  } by {
+    rational.units(operand.at(assignment))
+  }
+}
+
+proof fn products_multiply(first: [Operand], second: [Operand], assignment: Assignment) {
+  claim product_of(first + second, assignment)
+    == product_of(first, assignment).times(product_of(second, assignment))
+
+  if second.last() is some(last) {
+    earlier = second[..second.size - 1]
+    products_multiply(first, earlier, assignment)
+    prove identical((first + second)[..first.size + second.size - 1], first + earlier)
+    rational.times_associative(
+      product_of(first, assignment),
+      product_of(earlier, assignment),
+      last.at(assignment),
+    )
+  } else {
+    prove identical(first + second, first)
+    rational.units(product_of(first, assignment))
+  }
+}
+
+pub proof fn sums_multiply(
+  first: [Operand],
+  outer: [Letter],
+  second: [Operand],
+  inner: [Letter],
+  assignment: Assignment,
+  dimension: Size,
+) {
+  require every letter in outer { not is_mentioned(second, letter) }
+  require every letter in inner { not is_mentioned(first, letter) }
+  claim sum_over(first + second, outer + inner, assignment, dimension)
+    == sum_over(first, outer, assignment, dimension)
+      .times(sum_over(second, inner, assignment, dimension))
+  decreases outer.size + inner.size
+
+  both = first + second
+  if outer.first() is some(letter) {
+    (rest, later) = ((outer + inner)[1..], outer[1..])
+    prove rest == later + inner
+    scale = sum_over(second, inner, assignment, dimension)
+    prove every k: Size {
+      sum_over(both, rest, assigned(assignment, letter, k), dimension)
+        == scale.times(sum_over(first, later, assigned(assignment, letter, k), dimension))
+    } by {
+      next = assigned(assignment, letter, k)
+      sums_multiply(first, later, second, inner, next, dimension)
+      same_sum(second, inner, assignment, next, dimension)
+      rational.commutative(scale, sum_over(first, later, next, dimension))
+    }
+
+    as_total(both, outer + inner, assignment, dimension)
+    as_total(first, outer, assignment, dimension)
+    rational.total_scaled(
+      dimension,
+      scale,
+      k => sum_over(first, later, assigned(assignment, letter, k), dimension),
+      k => sum_over(both, rest, assigned(assignment, letter, k), dimension),
+    )
+    rational.commutative(scale, sum_over(first, outer, assignment, dimension))
+  } else if inner.first() is some(letter) {
+    later = inner[1..]
+    prove outer + inner == inner and outer + later == later
+    scale = product_of(first, assignment)
+    prove every k: Size {
+      sum_over(both, later, assigned(assignment, letter, k), dimension)
+        == scale.times(sum_over(second, later, assigned(assignment, letter, k), dimension))
+    } by {
+      next = assigned(assignment, letter, k)
+      sums_multiply(first, outer, second, later, next, dimension)
+      same_product(first, assignment, next)
+    }
+
+    as_total(both, inner, assignment, dimension)
+    as_total(second, inner, assignment, dimension)
+    rational.total_scaled(
+      dimension,
+      scale,
+      k => sum_over(second, later, assigned(assignment, letter, k), dimension),
+      k => sum_over(both, later, assigned(assignment, letter, k), dimension),
+    )
+  } else {
+    products_multiply(first, second, assignment)
+  }
 }
 
 // Why a pair of operands can be summed first.
