@@ -187,6 +187,11 @@ fn Product.table(self) -> Sparse {
   }
 
   var table = Sparse.zeros()
+  if @operands.find_where(operand => operand.table.nonzero.is_empty()) is some(at) {
+    proof @zeros_give_zeros(at)
+    return table
+  }
+
   lookups = List.filled_by(@operands.size, at => @lookup(at))
   @add_terms(edit table, lookups, 0, [0; letter_count], Fraction.one())
   table

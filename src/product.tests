@@ -64,3 +64,14 @@ test "the work follows the components that meet, and not every pair of free inde
     () => contract(operands, letters_in("xy"), letters_in("abcd"), 100),
   ) == table
 }
+
+test "the other tables aren't multiplied out if the last is all zeros" {
+  var table = Sparse.zeros()
+  for axis in 0..100 { table.set([axis], Fraction.one()) }
+
+  free = letters_in("abcdef")
+  operands = free.map(letter => Operand { letters: [letter], table: Frozen.of(table) })
+    + [Operand { letters: [], table: Frozen.of(Sparse.zeros()) }]
+  limits = tasks.Limits { cpu: :total(1s) }
+  expect tasks.isolated(limits: limits, () => contract(operands, [], free, 100)) == Sparse.zeros()
+}

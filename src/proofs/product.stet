@@ -562,6 +562,20 @@ proof fn zero_factor(operands: [Operand], at: Int, assignment: Assignment) {
   if at < last { zero_factor(operands[..last], at, assignment) }
 }
 
+proof fn Product.zeros_give_zeros(self, at: Int) {
+  require 0 <= at < @operands.size, @operands[at].table.nonzero.is_empty()
+  claim every assignment: Assignment {
+    sum_over(@operands, @summed, assignment, @dimension) == Rational.zero()
+  } by {
+    prove every other: Assignment { product_of(@operands, other) == Rational.zero() } by {
+      zero_factor(@operands, at, other)
+    }
+
+    @no_terms(terms_from(assignment, 0), @summed, assignment)
+    @nothing_is_chosen(assignment, @summed, assignment)
+  }
+}
+
 // Why separate sums can be written as one.
 
 pub proof fn alone(operand: Operand) {
