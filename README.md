@@ -49,7 +49,7 @@ A control character in a file's name is escaped on both outputs, as in `\x1b`, `
 
 The Kretschmann scalar above takes about 2 seconds at 1,000 Kerr points. `R[a,b,^c,^d] R[c,d,^e,^f] R[e,f,^a,^b]` takes 0.2 seconds at a point of a ten-dimensional sphere.
 
-A large, sparse table's summed indices are raised or lowered on the smaller factor, so it doesn't matter which one has the `^`. In nine dimensions, the Hodge dual `1/120 eps[a,b,c,d,^e,^f,^g,^h,^i] F[e,f,g,h,i]` takes under a second and 0.2 GB. Two Levi-Civita tensors with four free indices each take about 7 seconds with a flat metric.
+A large, sparse table's summed indices are raised or lowered on the smaller factor, so it doesn't matter which one has the `^`. In nine dimensions, the Hodge dual `1/120 eps[a,b,c,d,^e,^f,^g,^h,^i] F[e,f,g,h,i]` takes under a second and 0.2 GB. Two Levi-Civita tensors with four free indices each take about 4 seconds with a flat metric.
 
 ## The format
 A file is UTF-8, and describes one spacetime. Its parts come in this order:
@@ -132,6 +132,7 @@ The points that are worked, skipped or refused add up to the number in the file.
 ## What's checked on every run
 - A table is refused unless its sum identities hold. That check is proved, as above.
 - A metric's inverse is multiplied by the metric, and the program panics unless that gives the identity. The proofs about inverses rest on that check.
+- Before tables are multiplied, the program panics unless each component has one of the file's coordinates in each slot. The proof about sums rests on that check.
 - `rewrite` reads the old writer's output back, and passes it on only if it has the same headers and components. It's proved that no changed, lost or added table gets through that check, but not that the old writer ever passes it.
 
 ## What's only tested
@@ -140,7 +141,8 @@ The points that are worked, skipped or refused add up to the number in the file.
 - Splitting a sum into terms, signs and factors, reading `--metric` and `--stored`, looking up an index's stored height, deciding whether the metric is needed, and which sums and options are refused.
 - Collecting a sum's factors, and that the commands hand the right sum, file and options to the proved code.
 - That a metric is refused only if it's needed and is unsymmetric or has no inverse, and that the right reason and point are named.
-- The order of the points, and the count, index and values that are shown when an equation fails. test/contraction.py compares `contract` and `check --equation` with a slow model in Python, on random files and sums, and runs the two large cases above.
+- The order of the points, and the count, index and values that are shown when an equation fails. test/contraction.py compares `contract` and `check --equation` with a slow model in Python, on random files and sums, and runs the four large cases above.
+- How long a sum takes, and how much memory it needs.
 - Wording explanations, and the line numbers in them. src/explain.tests checks each printed step of a conflict against the equation that it cites.
 - That all the conflicts are reported, so that deleting the reported entries leaves none, and that no entry is reported twice. Likewise every broken sum, in a table that has no conflicts.
 - That memory is in proportion to the number of components, however many swaps apart they are.

@@ -1,4 +1,5 @@
 # Reviews
+The five bugs in the first two reviews have since been dealt with, and so has the gap that let an edit elsewhere shorten the title or the coordinates. README.md gives today's rules.
 
 ## 2027-01-08, at abd598c
 I found two small bugs, both where a tab meets a `#` in the title or the coordinates. I found no wrong value, missed contradiction or panic.
