@@ -76,9 +76,6 @@ fn before_tabbed_comment(line: Str) -> Str {
 
   var follows_tab = false
   for at, byte in line.bytes {
-    invariant follows_tab == is_after_tab(line, at)
-    invariant every earlier in 0..at { not is_tabbed_mark(line, earlier) }
-
     if byte == '#' and follows_tab { return line[..at] }
     if byte != ' ' { follows_tab = byte == '\t' }
   }

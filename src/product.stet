@@ -263,6 +263,8 @@ fn Product.add_terms(
   proof @gains_nothing(table, assignment, at)
   for count, position in positions {
     invariant has_shape(table, @free.size, @dimension)
+
+    // The terms of each component so far have been added, and no others.
     invariant @has_gained(table, old table, terms_through(assignment, at, positions[..count]))
 
     index = operand.table.nonzero.key_at(position)

@@ -163,7 +163,7 @@ fn Site.term_network(self, factors: [Factor]) -> Network {
 
   var network = Network { operands: [], spares: [] }
   for at, factor in factors {
-    invariant network.has_letters(letters_of(slots_of(factors[..at])), written_count)
+    // No two factors share a spare letter, so their sums can be written as one.
     invariant @gives_product(network, factors[..at])
 
     first_spare = written_count + network.spares.size

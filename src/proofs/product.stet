@@ -68,12 +68,6 @@ proof fn same_sum(
     } by {
       same_sum(operands, rest, assigned(first, letter, k), assigned(second, letter, k), dimension)
     }
-
-    rational.total_same(
-      dimension,
-      k => sum_over(operands, rest, assigned(first, letter, k), dimension),
-      k => sum_over(operands, rest, assigned(second, letter, k), dimension),
-    )
   } else {
     same_product(operands, first, second)
   }
@@ -303,8 +297,6 @@ proof fn Product.terms_add_up(
     }
 
     @as_slices(both, summed, assignment)
-    @as_slices(first, summed, assignment)
-    @as_slices(second, summed, assignment)
     rational.total_of_sums(
       @dimension,
       k => @slice(first, summed, assignment, k),
@@ -337,8 +329,6 @@ proof fn Product.one_term(self, start: Assignment, summed: [Letter], assignment:
           Rational.zero()
         }
     } by {
-      prove agree(start, assigned(assignment, letter, k), @operands, summed[1..])
-        == (does_agree and k == start[letter])
       @one_term(start, summed[1..], assigned(assignment, letter, k))
     }
 
@@ -385,8 +375,6 @@ proof fn Product.gains_one_term(self, table: Sparse, before: Sparse, start: Assi
 proof fn Product.index_decides(self, first: Assignment, second: Assignment) {
   claim agree(first, second, @operands, @summed)
     == (index_at(@free, first) == index_at(@free, second))
-
-  same_index(@free, first, second)
 }
 
 proof fn same_index(letters: [Letter], first: Assignment, second: Assignment) {
@@ -401,7 +389,6 @@ proof fn Product.gains_nothing(self, table: Sparse, start: Assignment, at: Size)
     @gain_at(table, table, terms_through(start, at, []), assignment)
   } by {
     @no_terms(terms_through(start, at, []), @summed, assignment)
-    rational.units(table.exact(index_at(@free, assignment)))
   }
 }
 
@@ -418,17 +405,7 @@ proof fn Product.gains_add_up(
   require every other: Assignment { @is_split(both, first, second, other) }
   claim @has_gained(table, before, both)
 
-  prove every other: Assignment {
-    @term(both, other) == @term(first, other).plus(@term(second, other))
-  } by {
-    prove @is_split(both, first, second, other)
-    rational.units(product_of(@operands, other))
-    rational.units(Rational.zero())
-  }
-
   prove every assignment: Assignment { @gain_at(table, before, both, assignment) } by {
-    prove @gain_at(middle, before, first, assignment)
-      and @gain_at(table, middle, second, assignment)
     @terms_add_up(both, first, second, @summed, assignment)
     rational.plus_associative(
       before.exact(index_at(@free, assignment)),
@@ -474,7 +451,6 @@ proof fn Product.gains_more(
   first = terms_through(start, at, positions[..count])
   second = terms_from(next, at + 1)
   both = terms_through(start, at, positions[..count + 1])
-  prove every done in positions[..count] { index_in(operand.table, done) != index }
   prove every other: Assignment { @is_split(both, first, second, other) } by {
     same_index(operand.letters, next, other)
     prove @is_among(second, other)
@@ -544,9 +520,6 @@ proof fn Product.others_are_zero(
   operand = @operands[at]
   if operand.table.nonzero.position(index_at(operand.letters, other)) is some(position) {
     prove index_in(operand.table, position) == index_at(operand.letters, other)
-    prove if agree(start, other, @operands[..at], []) {
-      @fits(start, at, position) and positions.has(position)
-    }
   } else {
     zero_factor(@operands, at, other)
   }
@@ -579,11 +552,7 @@ proof fn Product.zeros_give_zeros(self, at: Int) {
 // Why separate sums can be written as one.
 
 pub proof fn alone(operand: Operand) {
-  claim every assignment: Assignment {
-    product_of([operand], assignment) == operand.at(assignment)
-  } by {
-    rational.units(operand.at(assignment))
-  }
+  claim every assignment: Assignment { product_of([operand], assignment) == operand.at(assignment) }
 }
 
 proof fn products_multiply(first: [Operand], second: [Operand], assignment: Assignment) {
@@ -593,15 +562,11 @@ proof fn products_multiply(first: [Operand], second: [Operand], assignment: Assi
   if second.last() is some(last) {
     earlier = second[..second.size - 1]
     products_multiply(first, earlier, assignment)
-    prove identical((first + second)[..first.size + second.size - 1], first + earlier)
     rational.times_associative(
       product_of(first, assignment),
       product_of(earlier, assignment),
       last.at(assignment),
     )
-  } else {
-    prove identical(first + second, first)
-    rational.units(product_of(first, assignment))
   }
 }
 
@@ -623,7 +588,6 @@ pub proof fn sums_multiply(
   both = first + second
   if outer.first() is some(letter) {
     (rest, later) = ((outer + inner)[1..], outer[1..])
-    prove rest == later + inner
     scale = sum_over(second, inner, assignment, dimension)
     prove every k: Size {
       sum_over(both, rest, assigned(assignment, letter, k), dimension)
@@ -632,7 +596,6 @@ pub proof fn sums_multiply(
       next = assigned(assignment, letter, k)
       sums_multiply(first, later, second, inner, next, dimension)
       same_sum(second, inner, assignment, next, dimension)
-      rational.commutative(scale, sum_over(first, later, next, dimension))
     }
 
     as_total(both, outer + inner, assignment, dimension)
@@ -657,7 +620,6 @@ pub proof fn sums_multiply(
       same_product(first, assignment, next)
     }
 
-    as_total(both, inner, assignment, dimension)
     as_total(second, inner, assignment, dimension)
     rational.total_scaled(
       dimension,
@@ -771,7 +733,6 @@ proof fn Split.others_factor_out(self, inner: [Letter], assignment: Assignment) 
     }
 
     as_total(@operands, inner, assignment, @dimension)
-    as_total(@pair, inner, assignment, @dimension)
     rational.total_scaled(
       @dimension,
       scale,

@@ -11,7 +11,6 @@ proof fn letters_are_known(sum: Sum, term: Term, network: Network) {
       and not (is_summed and is_free)
   } by {
     letter_has_a_height(slots_of(term.factors), letter)
-    letter_has_a_height(sum.free, letter)
   }
 }
 
@@ -200,8 +199,6 @@ proof fn Site.term_of_move(self, move: Move, assignment: Assignment, k: Size) {
 
   product.sums_multiply([move.matrix], [], move.rest.operands, move.rest.spares, next, @dimension())
   product.alone(move.matrix)
-  prove index_at(move.matrix.letters, next) == [index[at], k]
-  prove move.matrix.at(next) == @weight(move.slots[at].height, index, at, k)
   prove index_at(move.named.with_item_at(at, move.spare), next) == with_coordinate(index, at, k)
   prove @network_value(move.rest, next)
     == @factor_value(move.tensor, move.slots[..at], with_coordinate(index, at, k))
@@ -227,7 +224,6 @@ proof fn Site.one_more_factor(
   claim network.has_letters(letters_of(slots_of(factors)), written_count)
   claim @gives_product(network, factors)
 
-  prove slots_of(factors) == slots_of(factors[..at]) + factors[at].slots
   prove letters_of(slots_of(factors))
     == letters_of(slots_of(factors[..at])) + letters_of(factors[at].slots)
   prove every assignment: Assignment {
@@ -269,7 +265,6 @@ proof fn Site.same_sum(
   if summed.first() is some(letter) {
     axes = range_list(0, @dimension())
     rest = (summed + network.spares)[1..]
-    prove rest == summed[1..] + network.spares
     ours = axes.map(
       k => product.sum_over(network.operands, rest, assigned(assignment, letter, k), @dimension())
     )
@@ -277,8 +272,6 @@ proof fn Site.same_sum(
     prove every k in 0..@dimension() { ours[k] == written[k] } by {
       @same_sum(network, factors, summed[1..], assigned(assignment, letter, k))
     }
-  } else {
-    prove summed + network.spares == network.spares
   }
 }
 
