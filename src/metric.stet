@@ -79,8 +79,7 @@ pub spec fn is_image(
   }
 }
 
-// The matrix that moves an index to this height, from the other.
-pub fn Metric.matrix(self, height: Height) -> read Sparse {
+pub spec fn Metric.matrix(self, height: Height) -> Sparse {
   match height {
     :lower => @components
     :upper => @inverse
@@ -161,6 +160,16 @@ fn is_identity(matrix: Sparse, dimension: Size) -> Bool {
   }
 
   true
+}
+
+// The matrix that moves an index to this height, from the other.
+pub fn Metric.weights(self, height: Height) -> read Sparse {
+  claim identical(result, @matrix(height))
+
+  match height {
+    :lower => @components
+    :upper => @inverse
+  }
 }
 
 // Multiplies one slot of a table by a matrix.

@@ -17,7 +17,7 @@ fn Metric.moved(self, table: Sparse, slot: Size, height: Height, rank: Size = 2)
       letters: free.map(letter => if letter == slot { spare } else { letter }),
       table: Frozen.of(table),
     },
-    Operand { letters: [free[slot], spare], table: Frozen.of(@matrix(height)) },
+    Operand { letters: [free[slot], spare], table: Frozen.of(@weights(height)) },
   ]
   product.contract(operands, [spare], free, @dimension)
 }

@@ -203,7 +203,7 @@ fn Site.factor_network(
 
   metric = @metric else panic("the survey was for this factor")
   spare = Letter(first_spare)
-  matrix = Operand { letters: [named[at], spare], table: Frozen.of(metric.matrix(last.height)) }
+  matrix = Operand { letters: [named[at], spare], table: Frozen.of(metric.weights(last.height)) }
   var renamed = copy named
   renamed[at] = spare
   rest = @factor_network(tensor, slots[..at], renamed, spare + 1)
