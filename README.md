@@ -44,7 +44,7 @@ A control character in a file's name is escaped on both outputs, as in `\x1b`, `
 - **A factor** has a letter for each index, and `^` marks an upper one. In a term, a letter appears once and is free, or once upper and once lower and is summed. A result's slots are its free letters, from a to z and then A to Z.
 - **All terms and both sides** have the same free letters at the same heights, but the right side may be just `0`.
 - **Tables hold lower indices,** unless an option such as `--stored 'R[^a,b,c,d]'` says otherwise. That may be given once for each tensor but the metric.
-- **The metric** is `g`, or the tensor that `--metric NAME` names. It's needed only where a factor's height differs from the stored one, and then it has to be symmetric and have an inverse.
+- **The metric** is `g`, or the tensor that `--metric NAME` names. It's needed only where a factor's height differs from the stored one, and then it has to be symmetric and have an inverse, even if it only lowers. Otherwise it's a tensor like any other.
 - **A point is skipped,** and named on standard error, if a tensor that's needed has no table there. If any other point fails, that file prints nothing on standard output.
 
 The Kretschmann scalar above takes about 2 seconds at 1,000 Kerr points. `R[a,b,^c,^d] R[c,d,^e,^f] R[e,f,^a,^b]` takes 0.2 seconds at a point of a ten-dimensional sphere.
@@ -75,7 +75,7 @@ A file is UTF-8, and describes one spacetime. Its parts come in this order:
 
     end
 
-A symmetry may be any reordering of the letters, with or without a minus sign. An identity adds and subtracts reorderings. A name can't have a space, a comma or a square bracket. A title with a tab inside it can't be rewritten, though the other commands accept it.
+A symmetry may be any reordering of the letters, with or without a minus sign. An identity adds and subtracts reorderings. Neither can state a trace, so check those with an equation. A name can't have a space, a comma or a square bracket. A title with a tab inside it can't be rewritten, though the other commands accept it.
 
 A comment has a line of its own, or ends any line. There it's a space or a tab, then `#`, then any text. A `#` that touches what's before it starts no comment, so `= 4#checked` is refused. `rewrite` drops all comments. The old reader knows only those that have their own line, so `compare` reports any other that it trips on.
 
