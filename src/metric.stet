@@ -26,10 +26,13 @@ spec fn undoes(first: Sparse, second: Sparse, dimension: Size) -> Bool {
   opaque
   every row in 0..dimension {
     every column in 0..dimension {
-      product_at(first, second, dimension, row, column)
-        == if row == column { Rational.one() } else { Rational.zero() }
+      product_at(first, second, dimension, row, column) == delta(row, column)
     }
   }
+}
+
+spec fn delta(row: Int, column: Int) -> Rational {
+  if row == column { Rational.one() } else { Rational.zero() }
 }
 
 spec fn product_at(
@@ -135,31 +138,65 @@ pub fn Metric.new(take components: Sparse, dimension: Size) -> Metric {
 
   // Nothing is proved of the elimination, so its answer is checked.
   inverse = invert(components, dimension) else fail Flaw.singular
-  if not is_identity(transformed(inverse, 0, components, dimension), dimension)
-      or not is_identity(transformed(components, 0, inverse, dimension), dimension) {
+  if not is_inverse(components, inverse, dimension)
+      or not is_inverse(inverse, components, dimension) {
     panic("elimination gives the inverse")
   }
 
   Metric { dimension, components, inverse }
 }
 
-fn is_identity(matrix: Sparse, dimension: Size) -> Bool {
-  claim if result {
-    every row in 0..dimension {
-      every column in 0..dimension {
-        matrix.exact([row, column]) == if row == column { Rational.one() } else { Rational.zero() }
-      }
-    }
-  }
+fn is_inverse(first: Sparse, second: Sparse, dimension: Size) -> Bool {
+  claim if result { undoes(first, second, dimension) }
 
   for row in 0..dimension {
-    for column in 0..dimension {
+    invariant every done in 0..row {
+      every column in 0..dimension {
+        product_at(first, second, dimension, done, column) == delta(done, column)
+      }
+    }
+
+    for column, value in product_row(first, second, dimension, row) {
+      invariant every done in 0..column {
+        product_at(first, second, dimension, row, done) == delta(row, done)
+      }
+
       expected = if row == column { Fraction.one() } else { Fraction.zero() }
-      if matrix.value([row, column]) != expected { return false }
+      if value != expected { return false }
     }
   }
 
   true
+}
+
+// Most metrics are nearly diagonal, so it skips their zeros.
+fn product_row(first: Sparse, second: Sparse, dimension: Size, row: Size) -> List<Fraction> {
+  claim result.size == dimension
+  claim every column in 0..dimension {
+    result[column].exact() == product_at(first, second, dimension, row, column)
+  }
+
+  var sums = List.filled(dimension, Fraction.zero())
+  for middle in 0..dimension {
+    invariant every column in 0..dimension {
+      sums[column].exact() == product_at(first, second, middle, row, column)
+    }
+
+    proof zero_terms_add_nothing()
+    weight = first.nonzero.get([row, middle]) else continue
+    for column in 0..dimension {
+      invariant every each in 0..dimension {
+        sums[each].exact()
+          == product_at(first, second, if each < column { middle + 1 } else { middle }, row, each)
+      }
+
+      value = second.nonzero.get([middle, column]) else continue
+      edit sum = sums[column]
+      sum = sum.plus(weight.times(value))
+    }
+  }
+
+  sums
 }
 
 // The matrix that moves an index to this height, from the other.
@@ -170,79 +207,6 @@ pub fn Metric.weights(self, height: Height) -> read Sparse {
     :lower => @components
     :upper => @inverse
   }
-}
-
-// Multiplies one slot of a table by a matrix.
-fn transformed(table: Sparse, slot: Size, matrix: Sparse, dimension: Size) -> Sparse {
-  claim is_image(result, table, slot, matrix, dimension)
-
-  var product = Sparse.zeros()
-  indexes = candidates(table, slot, matrix, dimension)
-  for index in indexes {
-    invariant every each: Index {
-      is_done = indexes.has(each) and not _rest.has(each)
-      product.exact(each)
-        == if is_done { image(table, slot, matrix, dimension, each) } else { Rational.zero() }
-    }
-
-    product.set(index, component(table, slot, matrix, dimension, index))
-  }
-
-  prove every index: Index {
-    if slot < index.size and index[slot] < dimension and not indexes.has(index) {
-      image(table, slot, matrix, dimension, index) == Rational.zero()
-    }
-  } by {
-    others_are_zero(indexes, table, slot, matrix, dimension, index)
-  }
-
-  product
-}
-
-fn component(table: Sparse, slot: Size, matrix: Sparse, dimension: Size, index: Index) -> Fraction {
-  claim result.exact() == image(table, slot, matrix, dimension, index)
-
-  var sum = Fraction.zero()
-  for column in 0..dimension {
-    invariant sum.exact() == image(table, slot, matrix, column, index)
-
-    proof zero_terms_add_nothing(sum.exact())
-    weight = matrix.nonzero.get([index[slot], column]) else continue
-    value = table.nonzero.get(replaced(index, slot, column)) else continue
-    sum = sum.plus(weight.times(value))
-  }
-
-  sum
-}
-
-// Returns the indexes at which that product has a term that isn't zero.
-fn candidates(table: Sparse, slot: Size, matrix: Sparse, dimension: Size) -> Set<Index> {
-  claim are_candidates(result, table, slot, matrix, dimension)
-
-  var found = Set<Index>()
-  for index, _ in table.nonzero {
-    invariant every done, _ in table.nonzero {
-      _rest.has(done) or has_images(found, done, slot, matrix, dimension)
-    }
-
-    spec before = found
-    for row in 0..dimension {
-      invariant has_images(found, index, slot, matrix, row)
-      invariant every earlier in before { found.has(earlier) }
-
-      if matrix.nonzero.has([row, index[slot]]) { found.add(replaced(index, slot, row)) }
-    }
-  }
-
-  found
-}
-
-fn replaced(index: [Size], slot: Size, coordinate: Size) -> Index {
-  claim slot < index.size and result == index.with_item_at(slot, coordinate)
-
-  var changed = copy index
-  changed[slot] = coordinate
-  changed
 }
 
 // Uses Gauss-Jordan elimination on the matrix, with the identity written to its right.

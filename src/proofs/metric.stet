@@ -1,79 +1,12 @@
 part of metric
 
-spec fn are_candidates(
-  found: Set<Index>,
-  table: Sparse,
-  slot: Size,
-  matrix: Sparse,
-  dimension: Size,
-) -> Bool {
-  every index, _ in table.nonzero { has_images(found, index, slot, matrix, dimension) }
-}
-
-spec fn has_images(
-  found: Set<Index>,
-  index: [Size],
-  slot: Size,
-  matrix: Sparse,
-  rows: Size,
-) -> Bool {
-  every row in 0..rows { has_image(found, index, slot, matrix, row) }
-}
-
-spec fn has_image(found: Set<Index>, index: [Size], slot: Size, matrix: Sparse, row: Size) -> Bool {
-  column = index.get(slot) else return true
-  found.has(index.with_item_at(slot, row)) or not matrix.nonzero.has([row, column])
-}
-
-proof fn zero_terms_add_nothing(sum: Rational) {
-  claim sum.plus(Rational.zero()) == sum
-  claim every other: Rational {
-    other.times(Rational.zero()) == Rational.zero()
-      and Rational.zero().times(other) == Rational.zero()
-  }
-}
-
-proof fn others_are_zero(
-  found: Set<Index>,
-  table: Sparse,
-  slot: Size,
-  matrix: Sparse,
-  dimension: Size,
-  index: Index,
-) {
-  require are_candidates(found, table, slot, matrix, dimension)
-  require slot < index.size, index[slot] < dimension, not found.has(index)
-  claim image(table, slot, matrix, dimension, index) == Rational.zero()
-
-  prove every column in 0..dimension {
-    image_term(table, slot, matrix, index, column) == Rational.zero()
+proof fn zero_terms_add_nothing() {
+  claim every number: Rational {
+    number.plus(Rational.zero()) == number
+      and number.times(Rational.zero()) == Rational.zero()
+      and Rational.zero().times(number) == Rational.zero()
   } by {
-    term_is_zero(found, table, slot, matrix, dimension, index, column)
-  }
-
-  rational.total_of_zeros(dimension, column => image_term(table, slot, matrix, index, column))
-}
-
-proof fn term_is_zero(
-  found: Set<Index>,
-  table: Sparse,
-  slot: Size,
-  matrix: Sparse,
-  dimension: Size,
-  index: Index,
-  column: Size,
-) {
-  require are_candidates(found, table, slot, matrix, dimension)
-  require slot < index.size, index[slot] < dimension, not found.has(index)
-  claim image_term(table, slot, matrix, index, column) == Rational.zero()
-
-  row = index[slot]
-  source = index.with_item_at(slot, column)
-  if table.nonzero.has(source) {
-    prove has_image(found, source, slot, matrix, row)
-    rational.units(table.exact(source))
-  } else {
-    rational.units(matrix.exact([row, column]))
+    rational.units(number)
   }
 }
 
