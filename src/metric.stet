@@ -5,7 +5,6 @@ import ./formula { Height }
 import ./fraction { Fraction }
 import ./rational { Rational, total }
 import ./sparse { Sparse }
-import ./swap { Index }
 
 pub type Metric {
   pub readonly dimension: Size,
@@ -43,43 +42,7 @@ spec fn product_at(
   column: Size,
 ) -> Rational {
   opaque
-  image(second, 0, first, dimension, [row, column])
-}
-
-// A component of the table, once one of its slots has been multiplied by the matrix.
-pub spec fn image(
-  table: Sparse,
-  slot: Size,
-  matrix: Sparse,
-  dimension: Size,
-  index: [Size],
-) -> Rational {
-  total(dimension, column => image_term(table, slot, matrix, index, column))
-}
-
-pub spec fn image_term(
-  table: Sparse,
-  slot: Size,
-  matrix: Sparse,
-  index: [Size],
-  column: Size,
-) -> Rational {
-  row = index.get(slot) else return Rational.zero()
-  matrix.exact([row, column]).times(table.exact(index.with_item_at(slot, column)))
-}
-
-pub spec fn is_image(
-  product: Sparse,
-  table: Sparse,
-  slot: Size,
-  matrix: Sparse,
-  dimension: Size,
-) -> Bool {
-  every index: Index {
-    if slot < index.size and index[slot] < dimension {
-      product.exact(index) == image(table, slot, matrix, dimension, index)
-    }
-  }
+  total(dimension, middle => first.exact([row, middle]).times(second.exact([middle, column])))
 }
 
 pub spec fn Metric.matrix(self, height: Height) -> Sparse {
@@ -87,33 +50,6 @@ pub spec fn Metric.matrix(self, height: Height) -> Sparse {
     :lower => @components
     :upper => @inverse
   }
-}
-
-// An index that's raised and then lowered, or lowered and then raised, gives back the same table.
-pub proof fn Metric.moves_back(
-  self,
-  table: Sparse,
-  halfway: Sparse,
-  slot: Size,
-  there: Height,
-  back: Height,
-  index: Index,
-) {
-  require there != back, slot < index.size, index[slot] < @dimension
-  require index.size <= 1 << 48  // No list in a program is longer.
-  require is_image(halfway, table, slot, @matrix(there), @dimension)
-  claim image(halfway, slot, @matrix(back), @dimension, index) == table.exact(index)
-
-  trip = RoundTrip {
-    table,
-    slot,
-    there: @matrix(there),
-    back: @matrix(back),
-    dimension: @dimension,
-    index,
-  }
-
-  trip.comes_back(halfway)
 }
 
 pub table Flaw | description: Str {
@@ -184,19 +120,29 @@ fn product_row(first: Sparse, second: Sparse, dimension: Size, row: Size) -> Lis
 
     proof zero_terms_add_nothing()
     weight = first.nonzero.get([row, middle]) else continue
-    for column in 0..dimension {
-      invariant every each in 0..dimension {
-        sums[each].exact()
-          == product_at(first, second, if each < column { middle + 1 } else { middle }, row, each)
-      }
-
-      value = second.nonzero.get([middle, column]) else continue
-      edit sum = sums[column]
-      sum = sum.plus(weight.times(value))
-    }
+    add_row(edit sums, weight, second, middle)
   }
 
   sums
+}
+
+fn add_row(edit sums: [Fraction], weight: Fraction, matrix: Sparse, row: Size) {
+  claim every column, sum in sums {
+    sum.exact()
+      == (old sums)[column].exact().plus(weight.exact().times(matrix.exact([row, column])))
+  }
+
+  proof zero_terms_add_nothing()
+  for column in 0..sums.size {
+    invariant every each, before in old sums {
+      added = weight.exact().times(matrix.exact([row, each]))
+      sums[each].exact() == if each < column { before.exact().plus(added) } else { before.exact() }
+    }
+
+    value = matrix.nonzero.get([row, column]) else continue
+    edit sum = sums[column]
+    sum = sum.plus(weight.times(value))
+  }
 }
 
 // The matrix that moves an index to this height, from the other.

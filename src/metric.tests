@@ -1,6 +1,9 @@
-import ./formula { Letter }
-import ./product { Operand }
+import ./conventions { Conventions }
+import ./formula { Sum }
+import ./parser
+import ./site
 import ./small_tables { Axis, Sixths, Small, over, table_of }
+import ./spacetime { derive }
 
 fn matrix_of(sixths: [Int; 9]) -> Sparse {
   var matrix = Sparse.zeros()
@@ -8,27 +11,38 @@ fn matrix_of(sixths: [Int; 9]) -> Sparse {
   matrix
 }
 
-// Moves the index in one slot as a sum does, by contracting the table with the matrix.
-fn Metric.moved(self, table: Sparse, slot: Size, height: Height, rank: Size = 2) -> Sparse {
-  free = List.filled_by(rank, at => Letter(at))
-  spare = Letter(rank)
-  operands: List<Operand> = [
-    Operand {
-      letters: free.map(letter => if letter == slot { spare } else { letter }),
-      table: Frozen.of(table),
-    },
-    Operand { letters: [free[slot], spare], table: Frozen.of(@weights(height)) },
-  ]
-  product.contract(operands, [spare], free, @dimension)
+fn entries(table: Sparse) -> Text {
+  table.nonzero.map((index, value) => "{index} = {value}").join("\n")
+}
+
+// Works the sum `written` as the commands do, in a file that has this metric and this table for T.
+fn worked(metric: Sparse, table: Sparse, stored: Str, written: Str) -> Sparse {
+  sum = Sum.parse(written)
+  spacetime = derive(parser.parse("""
+    curvature-components 1
+    spacetime Test
+    coordinates 0 1 2
+    point p 0 0 0
+    tensor g ab
+    at p
+    {entries(metric)}
+    tensor T {"abc".first_bytes(sum.free.size)}
+    at p
+    {entries(table)}
+    end
+    """))
+
+  conventions = Conventions(none, [stored])
+  site.survey(spacetime, conventions, sum.factors()).sites[0].evaluate(sum)
 }
 
 test "a metric with zeros on its diagonal has an inverse" {
-  metric = Metric(matrix_of([0, -3, 0, -3, 0, 0, 0, 0, 18]), 3)
-  expect metric.inverse == matrix_of([0, -12, 0, -12, 0, 0, 0, 0, 2])
+  metric = matrix_of([0, -3, 0, -3, 0, 0, 0, 0, 18])
+  expect Metric(metric, 3).inverse == matrix_of([0, -12, 0, -12, 0, 0, 0, 0, 2])
 
   table = matrix_of([6, 12, 0, 0, 0, 0, 0, 0, 6])
-  expect metric.moved(table, 0, :lower) == matrix_of([0, 0, 0, -3, -6, 0, 0, 0, 18])
-  expect metric.moved(table, 1, :upper) == matrix_of([-24, -12, 0, 0, 0, 0, 0, 0, 2])
+  expect worked(metric, table, "T[^a,b]", "T[a,b]") == matrix_of([0, 0, 0, -3, -6, 0, 0, 0, 18])
+  expect worked(metric, table, "T[a,b]", "T[a,^b]") == matrix_of([-24, -12, 0, 0, 0, 0, 0, 0, 2])
 }
 
 test "an unsymmetric metric is refused" {
@@ -42,15 +56,18 @@ test "a metric has an inverse just when its determinant isn't zero" {
     if a * (d * f - e * e) - b * (b * f - c * e) + c * (b * e - c * d) == 0 {
       expect Metric(matrix, 3) fails :singular
     } else {
-      expect Metric(matrix, 3).moved(matrix, 0, :upper) == matrix_of([6, 0, 0, 0, 6, 0, 0, 0, 6])
+      expect worked(matrix, matrix, "T[a,b]", "T[^a,b]") == matrix_of([6, 0, 0, 0, 6, 0, 0, 0, 6])
     }
   }
 }
 
 test "raising and lowering undo each other" (upper: [Sixths; 6], values: Small<3>, slot: Axis) {
   [a, b, c, d, e, f] = upper
-  metric = Metric(matrix_of([a, b, c, b, d, e, c, e, f]), 3) catch :singular { return }
+  metric = matrix_of([a, b, c, b, d, e, c, e, f])
+  _ = Metric(metric, 3) catch :singular { return }
+
   table = table_of(values)
-  expect metric.moved(metric.moved(table, slot, :upper, 3), slot, :lower, 3) == table
-  expect metric.moved(metric.moved(table, slot, :lower, 3), slot, :upper, 3) == table
+  (lowered, raised) = ("T[a,b,c]", ["T[^a,b,c]", "T[a,^b,c]", "T[a,b,^c]"][slot])
+  expect worked(metric, worked(metric, table, lowered, raised), raised, lowered) == table
+  expect worked(metric, worked(metric, table, raised, lowered), lowered, raised) == table
 }

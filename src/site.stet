@@ -1,5 +1,5 @@
 // Finds the points at which a sum can be worked, and works it at one of them.
-part meaning, proofs/site
+part meaning, proofs/round_trip, proofs/site
 
 import ./conventions { Conventions }
 import ./formula {
@@ -150,6 +150,58 @@ pub fn Site.evaluate(self, sum: Sum) -> Sparse {
   }
 
   total
+}
+
+// The sum is one factor, such as T[a,^b,c], and only the index in slot `moved` isn't at its stored
+// height.
+spec fn Site.only_moves(self, sum: Sum, tensor: Str, moved: Size) -> Bool {
+  [term] = sum.terms else return false
+  [factor] = term.factors else return false
+  term.coefficient.exact() == Rational.one()
+    and term.summed.is_empty()
+    and factor.tensor == tensor
+    and factor.slots == sum.free
+    and moved < sum.free.size
+    and @differs_only_at(tensor, sum.free, moved)
+}
+
+spec fn Site.differs_only_at(self, tensor: Str, slots: [Slot], moved: Size) -> Bool {
+  every at, slot in slots {
+    (slot.height != @conventions.stored_height(tensor, at)) == (at == moved)
+  }
+}
+
+// Raising and lowering undo each other. If one sum moves an index of the tensor `start`, and its
+// result is stored as the tensor `halfway`, then the sum that moves that index back gives `start`.
+// This function exists for its claim, which is about two calls of `evaluate`.
+pub fn Site.moves_back(
+  self,
+  start: Str,
+  there: Sum,
+  halfway: Str,
+  back: Sum,
+  slot: Size,
+) -> (Sparse, Sparse) {
+  proved require @only_moves(there, start, slot) and @only_moves(back, halfway, slot)
+  proved require back.free.size == there.free.size and @metric is not none
+  proved require back.free[slot].height != there.free[slot].height
+  claim if @stores(halfway, result.0, there.free.size) { @stores(start, result.1, there.free.size) }
+
+  (moved, returned) = (@evaluate(there), @evaluate(back))
+  proof @table_comes_back(
+    Leg { tensor: start, sum: there, table: moved },
+    Leg { tensor: halfway, sum: back, table: returned },
+    slot,
+  )
+  (moved, returned)
+}
+
+spec fn Site.stores(self, tensor: Str, table: Sparse, rank: Int) -> Bool {
+  every index: Index {
+    if product.is_index(index, rank, @dimension()) {
+      table.exact(index) == @stored_value(tensor, index)
+    }
+  }
 }
 
 // Tables as they're stored, with the metric or its inverse for each index that's moved, so that

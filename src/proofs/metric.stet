@@ -10,59 +10,99 @@ proof fn zero_terms_add_nothing() {
   }
 }
 
-// One component of a table whose slot is multiplied by one matrix, and then by another.
-spec data RoundTrip {
-  table: Sparse,
-  slot: Size,
+// One term of a matrix's product with a vector.
+pub spec fn weighted(matrix: Sparse, vector: [Rational], row: Size, column: Size) -> Rational {
+  matrix.exact([row, column]).times(vector.get(column) else Rational.zero())
+}
+
+pub spec fn row_times(matrix: Sparse, vector: [Rational], row: Size, dimension: Size) -> Rational {
+  total(dimension, column => weighted(matrix, vector, row, column))
+}
+
+pub spec fn is_product(
+  product: [Rational],
+  matrix: Sparse,
+  vector: [Rational],
+  dimension: Size,
+) -> Bool {
+  product.size == dimension
+    and vector.size == dimension
+    and every row in 0..dimension { product[row] == row_times(matrix, vector, row, dimension) }
+}
+
+pub proof fn Metric.matrices_cancel(
+  self,
+  start: [Rational],
+  there: Height,
+  halfway: [Rational],
+  back: Height,
+  end: [Rational],
+) {
+  require there != back
+  require is_product(halfway, @matrix(there), start, @dimension)
+  require is_product(end, @matrix(back), halfway, @dimension)
+  claim end == start
+
+  prove every row in 0..@dimension { end[row] == start[row] } by {
+    DoubleSum {
+      start,
+      there: @matrix(there),
+      back: @matrix(back),
+      dimension: @dimension,
+      row,
+    }.comes_back(halfway)
+  }
+}
+
+// One component of a vector that's multiplied by one matrix, and then by another.
+spec data DoubleSum {
+  start: List<Rational>,
   there: Sparse,
   back: Sparse,
   dimension: Size,
-  index: Index,
+  row: Size,
 }
 
-spec fn RoundTrip.term(self, middle: Size, column: Size) -> Rational {
-  row = @index.get(@slot) else return Rational.zero()
-  value = @table.exact(@index.with_item_at(@slot, column))
-  @back.exact([row, middle]).times(@there.exact([middle, column]).times(value))
+spec fn DoubleSum.term(self, middle: Size, column: Size) -> Rational {
+  @back.exact([@row, middle]).times(weighted(@there, @start, middle, column))
 }
 
-spec fn RoundTrip.over_columns(self, middle: Size) -> Rational {
+spec fn DoubleSum.over_columns(self, middle: Size) -> Rational {
   total(@dimension, column => @term(middle, column))
 }
 
-spec fn RoundTrip.over_middles(self, column: Size) -> Rational {
+spec fn DoubleSum.over_middles(self, column: Size) -> Rational {
   total(@dimension, middle => @term(middle, column))
 }
 
 // Swaps the two sums, so that the matrices are multiplied first.
-proof fn RoundTrip.comes_back(self, moved: Sparse) {
-  require is_image(moved, @table, @slot, @there, @dimension), undoes(@back, @there, @dimension)
-  require @slot < @index.size, @index[@slot] < @dimension, @index.size <= 1 << 48
-  claim image(moved, @slot, @back, @dimension, @index) == @table.exact(@index)
+proof fn DoubleSum.comes_back(self, halfway: [Rational]) {
+  require is_product(halfway, @there, @start, @dimension), undoes(@back, @there, @dimension)
+  require @row < @dimension
+  claim row_times(@back, halfway, @row, @dimension) == @start[@row]
 
   prove every middle in 0..@dimension {
-    image_term(moved, @slot, @back, @index, middle) == @over_columns(middle)
+    weighted(@back, halfway, @row, middle) == @over_columns(middle)
   } by {
-    @inner_sum_expands(moved, middle)
+    @inner_sum_expands(halfway, middle)
   }
 
   prove every column in 0..@dimension {
-    @over_middles(column)
-      == if column == @index[@slot] { @table.exact(@index) } else { Rational.zero() }
+    @over_middles(column) == if column == @row { @start[column] } else { Rational.zero() }
   } by {
-    @matrices_cancel(column)
+    @one_column_is_left(column)
   }
 
   rational.total_same(
     @dimension,
-    middle => image_term(moved, @slot, @back, @index, middle),
+    middle => weighted(@back, halfway, @row, middle),
     middle => @over_columns(middle),
   )
   @sums_swap()
-  rational.total_of_one_term(@dimension, column => @over_middles(column), @index[@slot])
+  rational.total_of_one_term(@dimension, column => @over_middles(column), @row)
 }
 
-proof fn RoundTrip.sums_swap(self) {
+proof fn DoubleSum.sums_swap(self) {
   claim total(@dimension, middle => @over_columns(middle))
     == total(@dimension, column => @over_middles(column))
 
@@ -75,47 +115,40 @@ proof fn RoundTrip.sums_swap(self) {
   )
 }
 
-proof fn RoundTrip.inner_sum_expands(self, moved: Sparse, middle: Size) {
-  require is_image(moved, @table, @slot, @there, @dimension),
-    @slot < @index.size,
-    middle < @dimension,
-    @index.size <= 1 << 48
-  claim image_term(moved, @slot, @back, @index, middle) == @over_columns(middle)
+proof fn DoubleSum.inner_sum_expands(self, halfway: [Rational], middle: Size) {
+  require is_product(halfway, @there, @start, @dimension), middle < @dimension
+  claim weighted(@back, halfway, @row, middle) == @over_columns(middle)
 
-  halfway = @index.with_item_at(@slot, middle)
+  prove halfway[middle] == row_times(@there, @start, middle, @dimension)
 
   rational.total_scaled(
     @dimension,
-    @back.exact([@index[@slot], middle]),
-    column => image_term(@table, @slot, @there, halfway, column),
+    @back.exact([@row, middle]),
+    column => weighted(@there, @start, middle, column),
     column => @term(middle, column),
   )
 }
 
-proof fn RoundTrip.matrices_cancel(self, column: Size) {
-  require undoes(@back, @there, @dimension),
-    @slot < @index.size,
-    @index[@slot] < @dimension,
-    column < @dimension
-  claim @over_middles(column)
-    == if column == @index[@slot] { @table.exact(@index) } else { Rational.zero() }
+proof fn DoubleSum.one_column_is_left(self, column: Size) {
+  require undoes(@back, @there, @dimension), @start.size == @dimension
+  require @row < @dimension, column < @dimension
+  claim @over_middles(column) == if column == @row { @start[column] } else { Rational.zero() }
 
-  row = @index[@slot]
-  value = @table.exact(@index.with_item_at(@slot, column))
+  value = @start[column]
   prove every middle in 0..@dimension {
-    @term(middle, column) == value.times(image_term(@there, 0, @back, [row, column], middle))
+    @term(middle, column)
+      == value.times(@back.exact([@row, middle]).times(@there.exact([middle, column])))
   } by {
-    (a, b) = (@back.exact([row, middle]), @there.exact([middle, column]))
-    rational.times_associative(a, b, value)
+    rational.times_associative(@back.exact([@row, middle]), @there.exact([middle, column]), value)
   }
 
   rational.total_scaled(
     @dimension,
     value,
-    middle => image_term(@there, 0, @back, [row, column], middle),
+    middle => @back.exact([@row, middle]).times(@there.exact([middle, column])),
     middle => @term(middle, column),
   )
-  prove @over_middles(column) == value.times(product_at(@back, @there, @dimension, row, column))
+  prove @over_middles(column) == value.times(product_at(@back, @there, @dimension, @row, column))
 
   rational.units(value)
 }

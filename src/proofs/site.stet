@@ -21,69 +21,6 @@ proof fn letter_has_a_height(slots: [Slot], letter: Letter) {
         or slots.has(Slot { letter, height: :upper })))
 }
 
-// The table is the factor's, once its first `count` indices are at the heights that were written.
-spec fn Site.has_heights(self, table: Sparse, factor: Factor, count: Int) -> Bool {
-  0 <= count <= factor.slots.size and every index: Index {
-    if product.is_index(index, factor.slots.size, @dimension()) {
-      table.exact(index) == @factor_value(factor.tensor, factor.slots[..count], index)
-    }
-  }
-}
-
-spec fn Site.is_move(self, before: Sparse, after: Sparse, factor: Factor, at: Size) -> Bool {
-  (some(known), some(slot)) = (@metric, factor.slots.get(at)) else return false
-  slot.height != @conventions.stored_height(factor.tensor, at)
-    and metric.is_image(after, before, at, known.matrix(slot.height), @dimension())
-}
-
-// Moving an index in a sum is the same multiplication that `Metric.moves_back` shows can be undone.
-pub proof fn Site.one_more_height(self, before: Sparse, after: Sparse, factor: Factor, at: Size) {
-  require @has_heights(before, factor, at), @is_move(before, after, factor, at)
-  claim @has_heights(after, factor, at + 1)
-
-  prove every index: Index {
-    if product.is_index(index, factor.slots.size, @dimension()) {
-      after.exact(index) == @factor_value(factor.tensor, factor.slots[..at + 1], index)
-    }
-  } by {
-    @component_is_moved(before, after, factor, at, index)
-  }
-}
-
-proof fn Site.component_is_moved(
-  self,
-  before: Sparse,
-  after: Sparse,
-  factor: Factor,
-  at: Size,
-  index: Index,
-) {
-  require @has_heights(before, factor, at), @is_move(before, after, factor, at)
-  require product.is_index(index, factor.slots.size, @dimension())
-  claim after.exact(index) == @factor_value(factor.tensor, factor.slots[..at + 1], index)
-
-  if @metric is some(known) {
-    (slots, height) = (factor.slots[..at + 1], factor.slots[at].height)
-    matrix = known.matrix(height)
-    prove slots[..at] == factor.slots[..at]
-    terms = range_list(0, @dimension()).map(k => {
-      @weight(height, index, at, k)
-        .times(@factor_value(factor.tensor, slots[..at], with_coordinate(index, at, k)))
-    })
-
-    prove @factor_value(factor.tensor, slots, index) == sum_of(terms)
-    prove every k in 0..@dimension() {
-      terms[k] == metric.image_term(before, at, matrix, index, k)
-    } by {
-      source = with_coordinate(index, at, k)
-      prove product.is_index(source, factor.slots.size, @dimension())
-      prove before.exact(source) == @factor_value(factor.tensor, slots[..at], source)
-    }
-
-    rational.sum_is_total(terms, @dimension(), k => metric.image_term(before, at, matrix, index, k))
-  }
-}
-
 // The network has these letters, and spares that are numbered from `first_spare`.
 spec fn Network.has_letters(self, named: [Letter], first_spare: Int) -> Bool {
   @spares.all_distinct(letter => letter) and every letter: Letter {
