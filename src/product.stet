@@ -1,5 +1,10 @@
 // Multiplies tables whose slots have letters, and sums over the repeated ones.
-part proofs/product
+part proofs/letter_order
+part proofs/lookups
+part proofs/separate_sums
+part proofs/steps
+part proofs/sum_over
+part proofs/terms
 
 import ./formula { Letter, letter_count, written_count }
 import ./fraction { Fraction }
