@@ -1,8 +1,11 @@
-// Puts contradictions into words that can be checked by hand against the file.
+// Puts contradictions, flawed metrics and failed equations into words that can be checked by hand
+// against the file.
 import ./expansion { Conflict, Table }
 import ./fraction { negation_laws }
 import ./listing { Entry, Identity, Tensor, components, label }
+import ./metric { Flaw }
 import ./route { changes_sign, destination }
+import ./site { Mismatch }
 import ./sums
 import ./swap { Component, Index }
 
@@ -94,4 +97,15 @@ fn Sample.equation(self, component: Component) -> Text {
 
 fn Sample.contradiction(self, line: Int, problem: Str, take reasons: List<Text>) -> Contradiction {
   Contradiction { line, summary: "{@tensor.name} at {@point}: {problem}", reasons }
+}
+
+pub fn explain_flaws(flawed: Map<Text, Flaw>, metric_name: Str) -> List<Text> {
+  flawed.map((point, flaw) => "the metric {metric_name} {flaw.description} at {point}")
+}
+
+pub fn explain_mismatch(mismatch: Mismatch, point: Str, coordinates: [Text]) -> Text {
+  count = mismatch.count.with_noun("component differs", "components differ")
+  first = label("", mismatch.index, coordinates)
+  sides = "the left is {mismatch.left} and the right is {mismatch.right}"
+  "fails at {point}: {count}, first at {first}, where {sides}"
 }

@@ -4,7 +4,7 @@ import io
 import system
 import ./contents
 import ./conventions { Conventions }
-import ./explain { Contradiction }
+import ./explain { Contradiction, explain_flaws, explain_mismatch }
 import ./formula { Equation, Factor, Refusal, Sum }
 import ./old_python { OldPython }
 import ./parser
@@ -142,13 +142,13 @@ fn check_equation(
   }
 
   found = survey(subject, spacetime, conventions, equation.factors())
-  var problems = found.flaws(conventions.metric())
+  var problems = explain_flaws(found.flawed, conventions.metric())
   for at, place in found.sites {
     invariant problems.is_empty()
       == (found.flawed.is_empty() and every done in found.sites[..at] { done.holds(equation) })
 
     if place.mismatch(equation) is some(mismatch) {
-      problems.push("fails at {place.point}: {mismatch.report(spacetime.listing.coordinates)}")
+      problems.push(explain_mismatch(mismatch, place.point, spacetime.listing.coordinates))
     }
   }
 
@@ -180,7 +180,7 @@ fn contract_file(file: cli.File, sum: Sum, conventions: Conventions, only_nonzer
   spacetime = load_with(file, conventions)
   found = survey(shown_name(file), spacetime, conventions, sum.factors())
   if not found.flawed.is_empty() {
-    fail Failure.failed_points(shown_name(file), found.flaws(conventions.metric()))
+    fail Failure.failed_points(shown_name(file), explain_flaws(found.flawed, conventions.metric()))
   }
 
   coordinates = spacetime.listing.coordinates
