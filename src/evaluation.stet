@@ -22,8 +22,8 @@ pub fn Site.evaluate(self, sum: Sum) -> Sparse {
     proof @network_gives_the_term(term, network)
     table = product.contract(
       network.operands,
-      term.summed + network.spares,
-      letters(sum.free),
+      widened(term.summed) + network.spares,
+      widened(letters(sum.free)),
       @dimension(),
     )
     proof rational.units(term.coefficient.exact())
@@ -49,7 +49,7 @@ fn Site.term_network(self, factors: [Factor]) -> Network {
     invariant @gives_product(network, factors[..at])
 
     first_spare = written_count + network.spares.size
-    more = @factor_network(factor.tensor, factor.slots, letters(factor.slots), first_spare)
+    more = @factor_network(factor.tensor, factor.slots, widened(letters(factor.slots)), first_spare)
     spec earlier = network
     network.operands.extend(more.operands)
     network.spares.extend(more.spares)
@@ -74,7 +74,7 @@ fn Site.factor_network(
 
   last = slots.last() else {
     stored = Operand { letters: copy named, table: Frozen.of(@stored(tensor)) }
-    proof product.alone(stored)
+    proof alone(stored)
     return Network { operands: [stored], spares: [] }
   }
 

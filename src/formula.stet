@@ -7,18 +7,13 @@ pub const written_count = 52
 // A position in `alphabet`, so letters sort in the order of a result's slots.
 pub type WrittenLetter = Int where 0 <= it < written_count
 
-// Raising or lowering an index takes a spare letter. A term may have each written letter at both
-// heights, so there are two spares for each, which are numbered after them.
-pub const letter_count = 3 * written_count
-pub type Letter = Int where 0 <= it < letter_count
-
 pub type Height = lower | upper
 
 pub data Slot { letter: WrittenLetter, height: Height }
 pub data Factor { tensor: Text, slots: List<Slot> }
 
 // The coefficient includes the term's sign.
-pub data Term { coefficient: Fraction, factors: List<Factor>, summed: List<Letter> }
+pub data Term { coefficient: Fraction, factors: List<Factor>, summed: List<WrittenLetter> }
 
 pub type Sum { pub readonly free: List<Slot>, pub readonly terms: List<Term> }
   claim are_in_order(@free)
@@ -35,9 +30,8 @@ spec fn are_in_order(slots: [Slot]) -> Bool {
 
 // No letter appears twice at one height. Those that appear at both are summed, and the rest are
 // free.
-pub spec fn are_sorted_out(slots: [Slot], free: [Slot], summed: [Letter]) -> Bool {
+pub spec fn are_sorted_out(slots: [Slot], free: [Slot], summed: [WrittenLetter]) -> Bool {
   summed.all_distinct(letter => letter)
-    and (every letter in summed { letter < written_count })
     and every letter: WrittenLetter { is_sorted_out(letter, slots, free, summed) }
 }
 
@@ -45,7 +39,7 @@ pub spec fn is_sorted_out(
   letter: WrittenLetter,
   slots: [Slot],
   free: [Slot],
-  summed: [Letter],
+  summed: [WrittenLetter],
 ) -> Bool {
   (below, above) = (Slot { letter, height: :lower }, Slot { letter, height: :upper })
   slots.count(slot => slot == below) <= 1
@@ -68,13 +62,13 @@ pub Slot is Shown {
   }
 }
 
-pub fn letters(slots: [Slot]) -> List<Letter> {
+pub fn letters(slots: [Slot]) -> List<WrittenLetter> {
   claim result == letters_of(slots)
 
-  slots.map(slot => Letter(slot.letter))
+  slots.map(slot => slot.letter)
 }
 
-pub spec fn letters_of(slots: [Slot]) -> [Letter] { slots.map(slot => Letter(slot.letter)) }
+pub spec fn letters_of(slots: [Slot]) -> [WrittenLetter] { slots.map(slot => slot.letter) }
 
 pub fn Sum.factors(self) -> List<Factor> { @terms.flat_map(term => term.factors) }
 
@@ -142,12 +136,12 @@ fn parse_term(words: [Str], negates: Bool) -> (Term, List<Slot>) {
 }
 
 // Returns a term's free slots and its summed letters, each in the alphabet's order.
-fn sort_letters(slots: [Slot]) -> (List<Slot>, List<Letter>) {
+fn sort_letters(slots: [Slot]) -> (List<Slot>, List<WrittenLetter>) {
   claim if succeeds {
     are_in_order(result.0) and are_sorted_out(slots, result.0, result.1)
   }
 
-  var free = List<Slot>(), summed = List<Letter>()
+  var free = List<Slot>(), summed = List<WrittenLetter>()
   for letter in 0..written_count {
     invariant are_in_order(free) and every slot in free { slot.letter < letter }
     invariant summed.all_distinct(done => done) and every done in summed { done < letter }

@@ -11,7 +11,7 @@ spec fn Site.sum_value(self, terms: [Term], assignment: Assignment) -> Rational 
 spec fn Site.summed_value(
   self,
   factors: [Factor],
-  summed: [Letter],
+  summed: [WrittenLetter],
   assignment: Assignment,
 ) -> Rational {
   decreases summed.size

@@ -1,21 +1,15 @@
 // Multiplies tables whose slots have letters, and sums over the repeated ones.
-part proofs/letter_order
-part proofs/lookups
-part proofs/separate_sums
-part proofs/steps
-part proofs/sum_over
-part proofs/terms
+part proofs/letter_order, proofs/lookups, proofs/steps, proofs/terms
 
-import ./formula { Letter, letter_count, written_count }
+import ./formula { written_count }
 import ./fraction { Fraction }
+import ./network {
+  Assignment, Letter, Operand, agree, as_total, assigned, index_at, is_mentioned, letter_count,
+  product_of, same_product, sum_over,
+}
 import ./rational { Rational, sum_of, total }
 import ./sparse { Sparse }
 import ./swap { Index }
-
-pub data Operand { letters: List<Letter>, table: Frozen<Sparse> }
-
-// The coordinate that each letter stands for.
-pub type Assignment = [Size; letter_count]
 
 pub spec fn is_within(assignment: Assignment, dimension: Size) -> Bool {
   every letter: Letter { assignment[letter] < dimension }
@@ -31,35 +25,6 @@ pub spec fn has_shape(table: Sparse, rank: Int, dimension: Size) -> Bool {
   }
 }
 
-pub spec fn index_at(letters: [Letter], assignment: Assignment) -> [Size] {
-  letters.map(letter => assignment[letter])
-}
-
-pub spec fn Operand.at(self, assignment: Assignment) -> Rational {
-  @table.exact(index_at(@letters, assignment))
-}
-
-pub spec fn product_of(operands: [Operand], assignment: Assignment) -> Rational {
-  last = operands.last() else return Rational.one()
-  product_of(operands[..operands.size - 1], assignment).times(last.at(assignment))
-}
-
-// The operands' product, added up over every coordinate for each summed letter.
-pub spec fn sum_over(
-  operands: [Operand],
-  summed: [Letter],
-  assignment: Assignment,
-  dimension: Size,
-) -> Rational {
-  decreases summed.size
-
-  letter = summed.first() else return product_of(operands, assignment)
-  sum_of(
-    range_list(0, dimension)
-      .map(k => sum_over(operands, summed[1..], assigned(assignment, letter, k), dimension))
-  )
-}
-
 pub spec fn are_separate(summed: [Letter], free: [Letter]) -> Bool {
   summed.all_distinct(letter => letter)
     and free.all_distinct(letter => letter)
@@ -70,10 +35,6 @@ pub spec fn are_letters_of(operands: [Operand], summed: [Letter], free: [Letter]
   are_separate(summed, free) and every letter: Letter {
     is_mentioned(operands, letter) == (summed.has(letter) or free.has(letter))
   }
-}
-
-pub spec fn is_mentioned(operands: [Operand], letter: Letter) -> Bool {
-  any operand in operands { operand.letters.has(letter) }
 }
 
 // Returns the product, with a slot for each free letter. A loop over all the letters at once would
@@ -125,13 +86,13 @@ pub fn contract(
 fn priority(chosen: Letter, operands: [Operand], dimension: Size) -> F64 {
   pair = operands.filter(operand => operand.letters.has(chosen))
   is_move = chosen >= written_count and pair.any(operand => operand.letters.size == 2)
-  if is_move and pair.all(operand => operand.is_dense(dimension)) { return 0.0 }
+  if is_move and pair.all(operand => is_dense(operand, dimension)) { return 0.0 }
   most_terms(pair, dimension)
 }
 
 // Riemann's tensor usually passes this test, and Levi-Civita's fails it from five dimensions up.
-fn Operand.is_dense(self, dimension: Size) -> Bool {
-  F64(@table.nonzero.size) >= F64(dimension).powi(@letters.size - 2)
+fn is_dense(operand: Operand, dimension: Size) -> Bool {
+  F64(operand.table.nonzero.size) >= F64(dimension).powi(operand.letters.size - 2)
 }
 
 // Each component of one operand meets at most one of the other's for each choice of the letters
@@ -316,13 +277,4 @@ fn index_of(letters: [Letter], assignment: Assignment) -> Index {
   claim result == index_at(letters, assignment)
 
   letters.map(letter => assignment[letter])
-}
-
-pub fn assigned(take assignment: Assignment, letter: Letter, coordinate: Size) -> Assignment {
-  claim every each: Letter {
-    result[each] == if each == letter { coordinate } else { (old assignment)[each] }
-  }
-
-  assignment[letter] = coordinate
-  assignment
 }

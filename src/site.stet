@@ -3,12 +3,17 @@ part evaluation, meaning, proofs/evaluation, proofs/round_trip
 
 import ./conventions { Conventions }
 import ./formula {
-  Equation, Factor, Height, Letter, Slot, Sum, Term, letters, letters_of, slots_of, written_count,
+  Equation, Factor, Height, Slot, Sum, Term, WrittenLetter, letters, letters_of, slots_of,
+  written_count,
 }
 import ./fraction { Fraction }
 import ./listing { label }
 import ./metric { Flaw, Metric }
-import ./product { Assignment, Operand, assigned, index_at, is_within }
+import ./network {
+  Assignment, Letter, Operand, alone, assigned, index_at, is_mentioned, letter_count, sum_over,
+  sums_multiply, widened,
+}
+import ./product { is_within }
 import ./rational { Rational, sum_of }
 import ./spacetime { Spacetime }
 import ./sparse { Sparse }

@@ -25,12 +25,12 @@ proof fn letter_has_a_height(slots: [Slot], letter: Letter) {
 spec fn Network.has_letters(self, named: [Letter], first_spare: Int) -> Bool {
   @spares.all_distinct(letter => letter) and every letter: Letter {
     @spares.has(letter) == (first_spare <= letter < first_spare + @spares.size)
-      and product.is_mentioned(@operands, letter) == (named.has(letter) or @spares.has(letter))
+      and is_mentioned(@operands, letter) == (named.has(letter) or @spares.has(letter))
   }
 }
 
 spec fn Site.network_value(self, network: Network, assignment: Assignment) -> Rational {
-  product.sum_over(network.operands, network.spares, assignment, @dimension())
+  sum_over(network.operands, network.spares, assignment, @dimension())
 }
 
 spec fn Site.gives_factor(
@@ -83,7 +83,7 @@ spec fn Site.is_sound(self, move: Move) -> Bool {
 proof fn Site.one_more_move(self, move: Move) {
   require @is_sound(move)
   claim every assignment: Assignment {
-    product.sum_over(
+    sum_over(
       [move.matrix] + move.rest.operands,
       [move.spare] + move.rest.spares,
       assignment,
@@ -101,13 +101,13 @@ proof fn Site.move_is_a_sum(self, move: Move, assignment: Assignment) {
 
   require @is_sound(move)
 
-  claim product.sum_over(operands, spares, assignment, @dimension())
+  claim sum_over(operands, spares, assignment, @dimension())
     == @factor_value(move.tensor, move.slots, index)
 
   at = move.slots.size - 1
   axes = range_list(0, @dimension())
   ours = axes.map(
-    k => product.sum_over(operands, spares[1..], assigned(assignment, move.spare, k), @dimension())
+    k => sum_over(operands, spares[1..], assigned(assignment, move.spare, k), @dimension())
   )
   written = axes.map(k => {
     @weight(move.slots[at].height, index, at, k)
@@ -130,12 +130,12 @@ proof fn Site.term_of_move(self, move: Move, assignment: Assignment, k: Size) {
 
   require @is_sound(move)
 
-  claim product.sum_over([move.matrix] + move.rest.operands, move.rest.spares, next, @dimension())
+  claim sum_over([move.matrix] + move.rest.operands, move.rest.spares, next, @dimension())
     == @weight(move.slots[at].height, index, at, k)
       .times(@factor_value(move.tensor, move.slots[..at], with_coordinate(index, at, k)))
 
-  product.sums_multiply([move.matrix], [], move.rest.operands, move.rest.spares, next, @dimension())
-  product.alone(move.matrix)
+  sums_multiply([move.matrix], [], move.rest.operands, move.rest.spares, next, @dimension())
+  alone(move.matrix)
   prove index_at(move.named.with_item_at(at, move.spare), next) == with_coordinate(index, at, k)
   prove @network_value(move.rest, next)
     == @factor_value(move.tensor, move.slots[..at], with_coordinate(index, at, k))
@@ -166,7 +166,7 @@ proof fn Site.one_more_factor(
   prove every assignment: Assignment {
     @network_value(network, assignment) == @product_value(factors, assignment)
   } by {
-    product.sums_multiply(
+    sums_multiply(
       earlier.operands,
       earlier.spares,
       more.operands,
@@ -180,7 +180,7 @@ proof fn Site.one_more_factor(
 proof fn Site.network_gives_the_term(self, term: Term, network: Network) {
   require @gives_product(network, term.factors)
   claim every assignment: Assignment {
-    product.sum_over(network.operands, term.summed + network.spares, assignment, @dimension())
+    sum_over(network.operands, term.summed + network.spares, assignment, @dimension())
       == @summed_value(term.factors, term.summed, assignment)
   } by {
     @same_sum(network, term.factors, term.summed, assignment)
@@ -191,20 +191,19 @@ proof fn Site.same_sum(
   self,
   network: Network,
   factors: [Factor],
-  summed: [Letter],
+  summed: [WrittenLetter],
   assignment: Assignment,
 ) {
   require @gives_product(network, factors)
-  claim product.sum_over(network.operands, summed + network.spares, assignment, @dimension())
+  claim sum_over(network.operands, summed + network.spares, assignment, @dimension())
     == @summed_value(factors, summed, assignment)
   decreases summed.size
 
   if summed.first() is some(letter) {
     axes = range_list(0, @dimension())
     rest = (summed + network.spares)[1..]
-    ours = axes.map(
-      k => product.sum_over(network.operands, rest, assigned(assignment, letter, k), @dimension())
-    )
+    ours =
+      axes.map(k => sum_over(network.operands, rest, assigned(assignment, letter, k), @dimension()))
     written = axes.map(k => @summed_value(factors, summed[1..], assigned(assignment, letter, k)))
     prove every k in 0..@dimension() { ours[k] == written[k] } by {
       @same_sum(network, factors, summed[1..], assigned(assignment, letter, k))
@@ -214,8 +213,7 @@ proof fn Site.same_sum(
 
 // Gives each letter the coordinate in its slot of the index.
 spec fn assignment_for(free: [Letter], index: [Size]) -> Assignment {
-  (some(letter), some(coordinate)) =
-    (free.first(), index.first()) else return [0; formula.letter_count]
+  (some(letter), some(coordinate)) = (free.first(), index.first()) else return [0; letter_count]
   assigned(assignment_for(free[1..], index[1..]), letter, coordinate)
 }
 

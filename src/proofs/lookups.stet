@@ -35,12 +35,12 @@ spec fn Product.is_lookup(self, lookup: Lookup, at: Int) -> Bool {
   operand = @operands.get(at) else return false
   are_shared(lookup.slots, operand.letters, @operands[..at])
     and are_grouped(lookup.groups, lookup.slots, operand.table, operand.table.nonzero.size)
-    and operand.has_indexes_within(@dimension)
+    and has_indexes_within(operand, @dimension)
 }
 
-spec fn Operand.has_indexes_within(self, dimension: Size) -> Bool {
-  every position in 0..@table.nonzero.size {
-    is_index(index_in(@table, position), @letters.size, dimension)
+spec fn has_indexes_within(operand: Operand, dimension: Size) -> Bool {
+  every position in 0..operand.table.nonzero.size {
+    is_index(index_in(operand.table, position), operand.letters.size, dimension)
   }
 }
 
@@ -62,7 +62,7 @@ spec fn Product.fits(self, start: Assignment, at: Size, position: Size) -> Bool 
 spec fn Product.are_fitting(self, start: Assignment, at: Size, positions: [Size]) -> Bool {
   at < @operands.size
     and positions.all_distinct(position => position)
-    and @operands[at].has_indexes_within(@dimension)
+    and has_indexes_within(@operands[at], @dimension)
     and every position: Size { positions.has(position) == @fits(start, at, position) }
 }
 

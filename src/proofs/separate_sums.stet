@@ -1,5 +1,5 @@
 // Why separate sums can be written as one.
-part of product
+part of network
 
 pub proof fn alone(operand: Operand) {
   claim every assignment: Assignment { product_of([operand], assignment) == operand.at(assignment) }

@@ -1,5 +1,5 @@
 // Why a sum depends only on the letters that are free in it. The other arguments build on this.
-part of product
+part of network
 
 // The first `count` terms of the outermost sum, which is over `letter`.
 spec fn sum_below(
@@ -13,7 +13,12 @@ spec fn sum_below(
   total(count, k => sum_over(operands, rest, assigned(assignment, letter, k), dimension))
 }
 
-proof fn as_total(operands: [Operand], summed: [Letter], assignment: Assignment, dimension: Size) {
+pub proof fn as_total(
+  operands: [Operand],
+  summed: [Letter],
+  assignment: Assignment,
+  dimension: Size,
+) {
   require summed.size > 0
   claim sum_over(operands, summed, assignment, dimension)
     == sum_below(dimension, operands, summed[0], summed[1..], assignment, dimension)
@@ -28,7 +33,7 @@ proof fn as_total(operands: [Operand], summed: [Letter], assignment: Assignment,
   )
 }
 
-spec fn agree(
+pub spec fn agree(
   first: Assignment,
   second: Assignment,
   operands: [Operand],
@@ -39,7 +44,7 @@ spec fn agree(
   }
 }
 
-proof fn same_product(operands: [Operand], first: Assignment, second: Assignment) {
+pub proof fn same_product(operands: [Operand], first: Assignment, second: Assignment) {
   require agree(first, second, operands, [])
   claim product_of(operands, first) == product_of(operands, second)
 
