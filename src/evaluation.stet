@@ -34,63 +34,34 @@ pub fn Site.evaluate(self, sum: Sum) -> Sparse {
   total
 }
 
-// Tables as they're stored, with the metric or its inverse for each index that's moved, so that
-// T[^a,b] is T[x,b] g[^a,^x], summed over a spare letter x. Moving an index can fill in a large
-// table, and this leaves `product.contract` free to move it on a smaller one.
-data Network { operands: List<Operand>, spares: List<Letter> }
-
 fn Site.term_network(self, factors: [Factor]) -> Network {
-  claim result.has_letters(letters_of(slots_of(factors)), written_count)
+  claim has_letters_of(result, factors)
   claim @gives_product(result, factors)
 
-  var network = Network { operands: [], spares: [] }
+  var network = Network()
   for at, factor in factors {
-    // No two factors share a spare letter, so their sums can be written as one.
-    invariant @gives_product(network, factors[..at])
+    invariant has_letters_of(network, factors[..at]) and @gives_product(network, factors[..at])
 
-    first_spare = written_count + network.spares.size
-    more = @factor_network(factor.tensor, factor.slots, widened(letters(factor.slots)), first_spare)
+    (table, matrices) = (Frozen.of(@stored(factor.tensor)), @matrices(factor))
     spec earlier = network
-    network.operands.extend(more.operands)
-    network.spares.extend(more.spares)
-    proof @one_more_factor(factors[..at + 1], earlier, more, network)
+    network.add_factor(letters(factor.slots), table, matrices)
+    proof @one_more_factor(factors[..at + 1], earlier, network, table, matrices)
   }
 
   network
 }
 
-// The tensor has the letters in `named`, with its first indices at the heights of `slots` and the
-// rest as stored.
-fn Site.factor_network(
-  self,
-  tensor: Str,
-  slots: [Slot],
-  named: [Letter],
-  first_spare: Int,
-) -> Network {
-  proved require slots.size <= named.size and every letter in named { letter < first_spare }
-  claim result.has_letters(named, first_spare)
-  claim @gives_factor(result, tensor, slots, named)
+// Returns the metric or its inverse for each index that isn't written at its stored height.
+fn Site.matrices(self, factor: Factor) -> List<Frozen<Sparse>?> {
+  claim @are_matrices_for(result, factor.tensor, factor.slots)
 
-  last = slots.last() else {
-    stored = Operand { letters: copy named, table: Frozen.of(@stored(tensor)) }
-    proof alone(stored)
-    return Network { operands: [stored], spares: [] }
-  }
+  List.filled_by(factor.slots.size, at => {
+    height = factor.slots[at].height
+    if height == @conventions.stored_height(factor.tensor, at) { return none }
 
-  at = slots.size - 1
-  if last.height == @conventions.stored_height(tensor, at) {
-    return @factor_network(tensor, slots[..at], named, first_spare)
-  }
-
-  metric = @metric else panic("the survey was for this factor")
-  spare = Letter(first_spare)
-  matrix = Operand { letters: [named[at], spare], table: Frozen.of(metric.weights(last.height)) }
-  var renamed = copy named
-  renamed[at] = spare
-  rest = @factor_network(tensor, slots[..at], renamed, spare + 1)
-  proof @one_more_move(Move { tensor, slots, named, spare, matrix, rest })
-  Network { operands: [matrix] + rest.operands, spares: [spare] + rest.spares }
+    metric = @metric else panic("the survey was for this factor")
+    Frozen.of(metric.weights(height))
+  })
 }
 
 // How many of an equation's components differ, and the first of them in dictionary order.

@@ -51,10 +51,6 @@ spec fn Site.weight(self, height: Height, index: [Size], at: Int, column: Size) 
   metric.matrix(height).exact([row, column])
 }
 
-spec fn with_coordinate(index: [Size], at: Int, coordinate: Size) -> [Size] {
-  if 0 <= at < index.size { index.with_item_at(at, coordinate) } else { index }
-}
-
 spec fn Site.stored_value(self, tensor: Str, index: [Size]) -> Rational {
   full = @spacetime.tables.get(tensor)?.get(@point) else return Rational.zero()
   Rational.of(full.ratio(index))

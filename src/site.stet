@@ -4,14 +4,12 @@ part evaluation, meaning, proofs/evaluation, proofs/round_trip
 import ./conventions { Conventions }
 import ./formula {
   Equation, Factor, Height, Slot, Sum, Term, WrittenLetter, letters, letters_of, slots_of,
-  written_count,
 }
 import ./fraction { Fraction }
-import ./listing { label }
 import ./metric { Flaw, Metric }
 import ./network {
-  Assignment, Letter, Operand, alone, assigned, index_at, is_mentioned, letter_count, sum_over,
-  sums_multiply, widened,
+  Assignment, Letter, Network, assigned, index_at, is_mentioned, letter_count, moved_value,
+  sum_over, widened, with_coordinate,
 }
 import ./product { is_within }
 import ./rational { Rational, sum_of }

@@ -1,11 +1,12 @@
+// Why a term's network is the term that was written.
 part of site
 
 proof fn letters_are_known(sum: Sum, term: Term, network: Network) {
   require formula.are_sorted_out(slots_of(term.factors), sum.free, term.summed)
-  require network.has_letters(letters_of(slots_of(term.factors)), written_count)
+  require has_letters_of(network, term.factors)
   claim product.are_letters_of(network.operands, term.summed + network.spares, letters_of(sum.free))
 
-  prove every letter: Letter {
+  prove every letter: WrittenLetter {
     (is_summed, is_free) = (term.summed.has(letter), letters_of(sum.free).has(letter))
     letters_of(slots_of(term.factors)).has(letter) == (is_summed or is_free)
       and not (is_summed and is_free)
@@ -14,166 +15,110 @@ proof fn letters_are_known(sum: Sum, term: Term, network: Network) {
   }
 }
 
-proof fn letter_has_a_height(slots: [Slot], letter: Letter) {
+proof fn letter_has_a_height(slots: [Slot], letter: WrittenLetter) {
   claim letters_of(slots).has(letter)
-    == (letter < written_count
-      and (slots.has(Slot { letter, height: :lower })
-        or slots.has(Slot { letter, height: :upper })))
+    == (slots.has(Slot { letter, height: :lower }) or slots.has(Slot { letter, height: :upper }))
 }
 
-// The network has these letters, and spares that are numbered from `first_spare`.
-spec fn Network.has_letters(self, named: [Letter], first_spare: Int) -> Bool {
-  @spares.all_distinct(letter => letter) and every letter: Letter {
-    @spares.has(letter) == (first_spare <= letter < first_spare + @spares.size)
-      and is_mentioned(@operands, letter) == (named.has(letter) or @spares.has(letter))
-  }
-}
-
-spec fn Site.network_value(self, network: Network, assignment: Assignment) -> Rational {
-  sum_over(network.operands, network.spares, assignment, @dimension())
-}
-
-spec fn Site.gives_factor(
-  self,
-  network: Network,
-  tensor: Str,
-  slots: [Slot],
-  named: [Letter],
-) -> Bool {
-  every assignment: Assignment {
-    @network_value(network, assignment) == @factor_value(tensor, slots, index_at(named, assignment))
+spec fn has_letters_of(network: Network, factors: [Factor]) -> Bool {
+  network.has_only_its_spares() and every letter: WrittenLetter {
+    is_mentioned(network.operands, letter) == letters_of(slots_of(factors)).has(letter)
   }
 }
 
 spec fn Site.gives_product(self, network: Network, factors: [Factor]) -> Bool {
   every assignment: Assignment {
-    @network_value(network, assignment) == @product_value(factors, assignment)
+    network.value(assignment, @dimension()) == @product_value(factors, assignment)
   }
 }
 
-// The last of the slots is moved by `matrix`, and the others by `rest`.
-data Move {
+spec fn Site.are_matrices_for(
+  self,
+  matrices: [Frozen<Sparse>?],
   tensor: Str,
   slots: [Slot],
-  named: [Letter],
-  spare: Letter,
-  matrix: Operand,
-  rest: Network,
-}
-
-spec fn Site.is_sound(self, move: Move) -> Bool {
-  (some(known), some(last)) = (@metric, move.slots.last()) else return false
-  at = move.slots.size - 1
-  at < move.named.size
-    and (every letter in move.named { letter < move.spare })
-    and last.height != @conventions.stored_height(move.tensor, at)
-    and move.matrix.letters == [move.named[at], move.spare]
-    and (every index: Index {
-      move.matrix.table.exact(index) == known.matrix(last.height).exact(index)
-    })
-    and move.rest.has_letters(move.named.with_item_at(at, move.spare), move.spare + 1)
-    and @gives_factor(
-      move.rest,
-      move.tensor,
-      move.slots[..at],
-      move.named.with_item_at(at, move.spare),
-    )
-}
-
-proof fn Site.one_more_move(self, move: Move) {
-  require @is_sound(move)
-  claim every assignment: Assignment {
-    sum_over(
-      [move.matrix] + move.rest.operands,
-      [move.spare] + move.rest.spares,
-      assignment,
-      @dimension(),
-    ) == @factor_value(move.tensor, move.slots, index_at(move.named, assignment))
-  } by {
-    @move_is_a_sum(move, assignment)
+) -> Bool {
+  matrices.size == slots.size and every at, slot in slots {
+    (matrices[at] is none) == (slot.height == @conventions.stored_height(tensor, at))
+      and if matrices[at] is some(matrix) {
+        @metric is some(known) and every index: Index {
+          matrix.exact(index) == known.matrix(slot.height).exact(index)
+        }
+      }
   }
 }
 
-proof fn Site.move_is_a_sum(self, move: Move, assignment: Assignment) {
-  spec operands = [move.matrix] + move.rest.operands
-  spec spares = [move.spare] + move.rest.spares
-  spec index = index_at(move.named, assignment)
+proof fn Site.matrices_move_the_factor(
+  self,
+  table: Sparse,
+  matrices: [Frozen<Sparse>?],
+  tensor: Str,
+  slots: [Slot],
+  index: [Size],
+) {
+  require @are_matrices_for(matrices, tensor, slots), slots.size <= index.size <= 1 << 48
+  require every each: Index { table.exact(each) == @stored_value(tensor, each) }
+  claim moved_value(table, matrices, index, @dimension()) == @factor_value(tensor, slots, index)
+  decreases slots.size
 
-  require @is_sound(move)
+  if slots.last() is some(last) {
+    at = slots.size - 1
+    if matrices[at] is some(matrix) {
+      (axes, row) = (range_list(0, @dimension()), index[at])
+      ours = axes.map(k => {
+        matrix.exact([row, k])
+          .times(moved_value(table, matrices[..at], with_coordinate(index, at, k), @dimension()))
+      })
 
-  claim sum_over(operands, spares, assignment, @dimension())
-    == @factor_value(move.tensor, move.slots, index)
+      written = axes.map(k => {
+        @weight(last.height, index, at, k)
+          .times(@factor_value(tensor, slots[..at], with_coordinate(index, at, k)))
+      })
 
-  at = move.slots.size - 1
-  axes = range_list(0, @dimension())
-  ours = axes.map(
-    k => sum_over(operands, spares[1..], assigned(assignment, move.spare, k), @dimension())
-  )
-  written = axes.map(k => {
-    @weight(move.slots[at].height, index, at, k)
-      .times(@factor_value(move.tensor, move.slots[..at], with_coordinate(index, at, k)))
-  })
+      prove every k in 0..@dimension() { ours[k] == written[k] } by {
+        @matrices_move_the_factor(
+          table,
+          matrices[..at],
+          tensor,
+          slots[..at],
+          with_coordinate(index, at, k),
+        )
+      }
 
-  prove spares[1..] == move.rest.spares
-  prove every k in 0..@dimension() { ours[k] == written[k] } by {
-    @term_of_move(move, assignment, k)
+      prove ours == written
+      prove moved_value(table, matrices, index, @dimension()) == sum_of(ours)
+      prove @factor_value(tensor, slots, index) == sum_of(written)
+    } else {
+      @matrices_move_the_factor(table, matrices[..at], tensor, slots[..at], index)
+    }
   }
-
-  prove ours == written
-  prove @factor_value(move.tensor, move.slots, index) == sum_of(written)
-}
-
-proof fn Site.term_of_move(self, move: Move, assignment: Assignment, k: Size) {
-  spec at = move.slots.size - 1
-  spec index = index_at(move.named, assignment)
-  spec next = assigned(assignment, move.spare, k)
-
-  require @is_sound(move)
-
-  claim sum_over([move.matrix] + move.rest.operands, move.rest.spares, next, @dimension())
-    == @weight(move.slots[at].height, index, at, k)
-      .times(@factor_value(move.tensor, move.slots[..at], with_coordinate(index, at, k)))
-
-  sums_multiply([move.matrix], [], move.rest.operands, move.rest.spares, next, @dimension())
-  alone(move.matrix)
-  prove index_at(move.named.with_item_at(at, move.spare), next) == with_coordinate(index, at, k)
-  prove @network_value(move.rest, next)
-    == @factor_value(move.tensor, move.slots[..at], with_coordinate(index, at, k))
 }
 
 proof fn Site.one_more_factor(
   self,
   factors: [Factor],
   earlier: Network,
-  more: Network,
   network: Network,
+  table: Sparse,
+  matrices: [Frozen<Sparse>?],
 ) {
   spec at = factors.size - 1
+  spec last = factors[at]
 
-  require factors.size > 0
-  require earlier.has_letters(letters_of(slots_of(factors[..at])), written_count),
-    @gives_product(earlier, factors[..at])
-  require more.has_letters(letters_of(factors[at].slots), written_count + earlier.spares.size)
-  require @gives_factor(more, factors[at].tensor, factors[at].slots, letters_of(factors[at].slots))
-  require identical(network.operands, earlier.operands + more.operands),
-    network.spares == earlier.spares + more.spares
+  require factors.size > 0, @gives_product(earlier, factors[..at])
+  require every index: Index { table.exact(index) == @stored_value(last.tensor, index) }
+  require @are_matrices_for(matrices, last.tensor, last.slots)
+  require network.has_one_more_factor(earlier, letters_of(last.slots), table, matrices)
 
-  claim network.has_letters(letters_of(slots_of(factors)), written_count)
+  claim letters_of(slots_of(factors))
+    == letters_of(slots_of(factors[..at])) + letters_of(last.slots)
   claim @gives_product(network, factors)
 
-  prove letters_of(slots_of(factors))
-    == letters_of(slots_of(factors[..at])) + letters_of(factors[at].slots)
   prove every assignment: Assignment {
-    @network_value(network, assignment) == @product_value(factors, assignment)
+    network.value(assignment, @dimension()) == @product_value(factors, assignment)
   } by {
-    sums_multiply(
-      earlier.operands,
-      earlier.spares,
-      more.operands,
-      more.spares,
-      assignment,
-      @dimension(),
-    )
+    index = index_at(letters_of(last.slots), assignment)
+    @matrices_move_the_factor(table, matrices, last.tensor, last.slots, index)
   }
 }
 

@@ -1,7 +1,7 @@
 // Why separate sums can be written as one.
 part of network
 
-pub proof fn alone(operand: Operand) {
+proof fn alone(operand: Operand) {
   claim every assignment: Assignment { product_of([operand], assignment) == operand.at(assignment) }
 }
 
@@ -20,7 +20,7 @@ proof fn products_multiply(first: [Operand], second: [Operand], assignment: Assi
   }
 }
 
-pub proof fn sums_multiply(
+proof fn sums_multiply(
   first: [Operand],
   outer: [Letter],
   second: [Operand],
