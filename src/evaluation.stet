@@ -25,6 +25,7 @@ pub fn Site.evaluate(self, sum: Sum) -> Sparse {
       widened(term.summed) + network.spares,
       widened(letters(sum.free)),
       @dimension(),
+      network.spares,
     )
     proof rational.units(term.coefficient.exact())
     proof rational.units(Rational.zero())

@@ -1,7 +1,6 @@
 // Multiplies tables whose slots have letters, and sums over the repeated ones.
 part proofs/letter_order, proofs/lookups, proofs/steps, proofs/terms
 
-import ./formula { written_count }
 import ./fraction { Fraction }
 import ./network {
   Assignment, Letter, Operand, agree, as_total, assigned, index_at, is_mentioned, letter_count,
@@ -38,12 +37,15 @@ pub spec fn are_letters_of(operands: [Operand], summed: [Letter], free: [Letter]
 }
 
 // Returns the product, with a slot for each free letter. A loop over all the letters at once would
-// be too slow, so it sums a pair of operands at a time, in the order of `priority`.
+// be too slow, so each step takes the letter that `priority` puts first, and joins the operands
+// that hold it. There are two of those, or one in a trace. `spares` are the summed letters that
+// move an index, and they affect only the order.
 pub fn contract(
   take operands: List<Operand>,
   take summed: List<Letter>,
   free: [Letter],
   dimension: Size,
+  spares: [Letter] = [],
 ) -> Sparse {
   proved require dimension > 0 and are_letters_of(operands, summed, free)
   claim has_shape(result, free.size, dimension)
@@ -54,7 +56,7 @@ pub fn contract(
     }
   }
 
-  while summed.min_by(letter => priority(letter, operands, dimension)) is some(chosen) {
+  while summed.min_by(letter => priority(letter, operands, spares, dimension)) is some(chosen) {
     invariant are_letters_of(operands, summed, free)
     invariant every assignment: Assignment {
       if is_within(assignment, dimension) {
@@ -63,16 +65,16 @@ pub fn contract(
       }
     }
 
-    pair = operands.filter(operand => operand.letters.has(chosen))
+    holders = operands.filter(operand => operand.letters.has(chosen))
     others = operands.filter(operand => not operand.letters.has(chosen))
     inner = summed.filter(letter => not mentions(others, letter))
     outer = summed.filter(letter => mentions(others, letter))
-    kept = letters_left(pair, inner)
-    table = Product { operands: pair, summed: inner, free: kept, dimension }.table()
+    kept = letters_left(holders, inner)
+    table = Product { operands: holders, summed: inner, free: kept, dimension }.table()
     joined = Operand { letters: kept, table: Frozen.of(table) }
 
-    proof pair_splits_off(operands, chosen)
-    proof Split { operands, pair, others, inner, joined, dimension }.keeps_sum(summed, outer)
+    proof holders_split_off(operands, chosen)
+    proof Split { operands, holders, others, inner, joined, dimension }.keeps_sum(summed, outer)
     summed = outer
     operands = others + [joined]
   }
@@ -80,27 +82,36 @@ pub fn contract(
   Product { operands, summed, free, dimension }.table()
 }
 
-// The pair that takes the fewest terms goes first, so an index is moved on the smaller table. But
+// The step that takes the fewest terms goes first, so an index is moved on the smaller table. But
 // before that, a table that can't fill in much has its indices moved as they were written, which
-// often cancels most of it, as in R[a,b,^c,^d]. Such a move joins it to a matrix by a spare letter.
-fn priority(chosen: Letter, operands: [Operand], dimension: Size) -> F64 {
-  pair = operands.filter(operand => operand.letters.has(chosen))
-  is_move = chosen >= written_count and pair.any(operand => operand.letters.size == 2)
-  if is_move and pair.all(operand => is_dense(operand, dimension)) { return 0.0 }
-  most_terms(pair, dimension)
+// often cancels most of it, as in R[a,b,^c,^d].
+fn priority(chosen: Letter, operands: [Operand], spares: [Letter], dimension: Size) -> F64 {
+  holders = operands.filter(operand => operand.letters.has(chosen))
+  if spares.has(chosen) and fills_in_little(holders, dimension) { return 0.0 }
+  most_terms(holders, dimension)
 }
 
-// Riemann's tensor usually passes this test, and Levi-Civita's fails it from five dimensions up.
+// Joining a matrix to a table adds no slot to it, and a dense table has little room to grow.
+fn fills_in_little(holders: [Operand], dimension: Size) -> Bool {
+  has_matrix = holders.any(operand => operand.letters.size == 2)
+  has_matrix and holders.all(operand => is_dense(operand, dimension))
+}
+
+// In the simplest curved spacetimes, Riemann's tensor has only R[a,b,a,b] and R[a,b,b,a], so two of
+// its slots follow from the others. A table counts as dense if it's at least about that full, which
+// Levi-Civita's tensor isn't from five dimensions up.
+const dependent_slots = 2
+
 fn is_dense(operand: Operand, dimension: Size) -> Bool {
-  F64(operand.table.nonzero.size) >= F64(dimension).powi(operand.letters.size - 2)
+  F64(operand.table.nonzero.size) >= F64(dimension).powi(operand.letters.size - dependent_slots)
 }
 
 // Each component of one operand meets at most one of the other's for each choice of the letters
 // that it lacks.
-fn most_terms(pair: [Operand], dimension: Size) -> F64 {
-  letters = pair.flat_map(operand => operand.letters)
+fn most_terms(holders: [Operand], dimension: Size) -> F64 {
+  letters = holders.flat_map(operand => operand.letters)
   var most = F64.infinity()
-  for operand in pair {
+  for operand in holders {
     lacking = letters.count(letter => not operand.letters.has(letter))
     most = min(most, F64(operand.table.nonzero.size) * F64(dimension).powi(lacking))
   }

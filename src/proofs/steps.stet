@@ -1,9 +1,9 @@
-// Why a pair of operands can be summed first.
+// Why the operands that hold one letter can be summed first.
 part of product
 
 spec data Split {
   operands: List<Operand>,
-  pair: List<Operand>,
+  holders: List<Operand>,
   others: List<Operand>,
   inner: List<Letter>,
   joined: Operand,
@@ -14,11 +14,11 @@ spec fn Split.is_sound(self) -> Bool {
   (every letter in @inner { not is_mentioned(@others, letter) })
     and (every assignment: Assignment {
       product_of(@operands, assignment)
-        == product_of(@others, assignment).times(product_of(@pair, assignment))
+        == product_of(@others, assignment).times(product_of(@holders, assignment))
     })
     and every assignment: Assignment {
       if is_within(assignment, @dimension) {
-        @joined.at(assignment) == sum_over(@pair, @inner, assignment, @dimension)
+        @joined.at(assignment) == sum_over(@holders, @inner, assignment, @dimension)
       }
     }
 }
@@ -40,29 +40,29 @@ proof fn Split.keeps_sum(self, summed: [Letter], outer: [Letter]) {
   }
 }
 
-proof fn pair_splits_off(operands: [Operand], chosen: Letter) {
-  spec pair = operands.filter(operand => operand.letters.has(chosen))
+proof fn holders_split_off(operands: [Operand], chosen: Letter) {
+  spec holders = operands.filter(operand => operand.letters.has(chosen))
   spec others = operands.filter(operand => not operand.letters.has(chosen))
   claim every assignment: Assignment {
     product_of(operands, assignment)
-      == product_of(others, assignment).times(product_of(pair, assignment))
+      == product_of(others, assignment).times(product_of(holders, assignment))
   } by {
     product_splits(operands, chosen, assignment)
   }
 }
 
 proof fn product_splits(operands: [Operand], chosen: Letter, assignment: Assignment) {
-  spec pair = operands.filter(operand => operand.letters.has(chosen))
+  spec holders = operands.filter(operand => operand.letters.has(chosen))
   spec others = operands.filter(operand => not operand.letters.has(chosen))
   claim product_of(operands, assignment)
-    == product_of(others, assignment).times(product_of(pair, assignment))
+    == product_of(others, assignment).times(product_of(holders, assignment))
 
   if operands.last() is some(last) {
     earlier = operands[..operands.size - 1]
     product_splits(earlier, chosen, assignment)
-    earlier_pair = earlier.filter(operand => operand.letters.has(chosen))
+    earlier_holders = earlier.filter(operand => operand.letters.has(chosen))
     earlier_others = earlier.filter(operand => not operand.letters.has(chosen))
-    either_takes_a_factor(earlier_others, earlier_pair, last, assignment)
+    either_takes_a_factor(earlier_others, earlier_holders, last, assignment)
   }
 }
 
@@ -85,7 +85,7 @@ proof fn either_takes_a_factor(
 proof fn Split.others_factor_out(self, inner: [Letter], assignment: Assignment) {
   require @is_sound(), every letter in inner { not is_mentioned(@others, letter) }
   claim sum_over(@operands, inner, assignment, @dimension)
-    == product_of(@others, assignment).times(sum_over(@pair, inner, assignment, @dimension))
+    == product_of(@others, assignment).times(sum_over(@holders, inner, assignment, @dimension))
   decreases inner.size
 
   if inner.first() is some(letter) {
@@ -93,7 +93,7 @@ proof fn Split.others_factor_out(self, inner: [Letter], assignment: Assignment) 
     scale = product_of(@others, assignment)
     prove every k: Size {
       sum_over(@operands, rest, assigned(assignment, letter, k), @dimension)
-        == scale.times(sum_over(@pair, rest, assigned(assignment, letter, k), @dimension))
+        == scale.times(sum_over(@holders, rest, assigned(assignment, letter, k), @dimension))
     } by {
       @others_factor_out(rest, assigned(assignment, letter, k))
       same_product(@others, assignment, assigned(assignment, letter, k))
@@ -103,7 +103,7 @@ proof fn Split.others_factor_out(self, inner: [Letter], assignment: Assignment) 
     rational.total_scaled(
       @dimension,
       scale,
-      k => sum_over(@pair, rest, assigned(assignment, letter, k), @dimension),
+      k => sum_over(@holders, rest, assigned(assignment, letter, k), @dimension),
       k => sum_over(@operands, rest, assigned(assignment, letter, k), @dimension),
     )
   }
