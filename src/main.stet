@@ -4,7 +4,8 @@ import io
 import system
 import ./contents
 import ./conventions { Conventions }
-import ./explain { Contradiction, explain_flaws, explain_mismatch }
+import ./explain { explain_flaws, explain_mismatch }
+import ./failure { Failure }
 import ./formula { Equation, Factor, Refusal, Sum }
 import ./old_python { OldPython }
 import ./parser
@@ -53,34 +54,22 @@ Expand is cli.Cli
 Contract is cli.Cli { metric as "--metric NAME", stored as "--stored FACTOR" }
 Rewrite is cli.Cli { out as "-o --out FILE" }
 
-type ErrorCode = u8 where it > 0
-
-type Failure =
-  | contradictory(List<Contradiction>)
-  | different(List<Text>)
-  | failed_points(subject: Text, problems: List<Text>)
-  | refused(Text)
-  | reported(ErrorCode)
-  | unreadable(Text)
-  | unwritten(Text)
-
-// A file's name as it's printed, which can neither split a line nor command a terminal.
-fn shown_name(file: cli.File) -> Text { file.text().char_list().map(shown_character).join("") }
-
-fn shown_character(character: Char) -> Text {
-  if not character.is_unsafe_to_print() { return "{character}" }
-
-  // `unquoted_line` would leave a tab as it is.
-  if character == '\t' { `\x09` } else { "{system.unquoted_line("{character}")}" }
-}
-
 fn read_text(file: cli.File) -> Text {
-  io.read_text(file.path()) catch e { fail Failure.unreadable("{e.unquoted()}") }
+  io.read_text(file.path()) catch e { fail Failure.bad_input(:from_system(e)) }
 }
 
-fn load(file: cli.File) -> Spacetime { interpret(file, read_text(file)) }
+fn load(file: cli.File) -> Spacetime { interpret(read_text(file)) }
 
-fn interpret(file: cli.File, text: Str) -> Spacetime {
+fn load_and_check_options(file: cli.File, conventions: Conventions) -> Spacetime {
+  spacetime = load(file)
+  conventions.check_options(spacetime.listing) catch e {
+    fail Failure.bad_input(:in_file(e.message))
+  }
+
+  spacetime
+}
+
+fn interpret(text: Str) -> Spacetime {
   // The tables are derived from all that the parser read in this text.
   claim if succeeds {
     any parser.parse(source) returned parsed {
@@ -88,9 +77,7 @@ fn interpret(file: cli.File, text: Str) -> Spacetime {
     }
   }
 
-  listing = parser.parse(text) catch e {
-    fail Failure.unreadable("{shown_name(file)}:{e.line}: {e.message}")
-  }
+  listing = parser.parse(text) catch e { fail Failure.bad_input(:on_line(e.line, e.message)) }
 
   derive(listing) catch e { fail Failure.contradictory(e.found) }
 }
@@ -98,34 +85,42 @@ fn interpret(file: cli.File, text: Str) -> Spacetime {
 fn check(files: Files, options: Check) -> u8 {
   var equations = List<Equation>()
   for at, text in options.equations {
-    equation = Equation.parse(text.text()) catch e { return refuse(e.about("equation {at + 1}")) }
+    equation = Equation.parse(text.text()) catch e { fail e.about("equation {at + 1}") }
     equations.push(equation)
   }
 
-  conventions = Conventions(options.metric, options.stored) catch e { return refuse(e) }
-  run_each(files, file => check_file(file, equations, conventions))
+  conventions = Conventions(options.metric, options.stored)
+  worst_code(files, file => check_file(file, equations, conventions))
 }
 
-fn check_file(file: cli.File, equations: [Equation], conventions: Conventions) {
+// It carries on past an equation that fails, so it reports its own failures, and returns the
+// highest exit code.
+fn check_file(file: cli.File, equations: [Equation], conventions: Conventions) -> u8 {
   claim before Console.print(_) {
     check_equation never failed and check_equation.calls.size == equations.size
   }
 
-  spacetime = load_with(file, conventions)
+  name = shown_name(file)
+  spacetime = load_and_check_options(file, conventions) catch e { return e.report(name) }
   var verdicts = List<Text>(), worst: u8 = 0
   for at, equation in equations {
     invariant check_equation.calls.size == at and (worst > 0 or check_equation never failed)
 
-    subject = "{shown_name(file)}: equation {at + 1}"
-    code = run(file, () => verdicts.push(check_equation(subject, spacetime, conventions, equation)))
-    worst = max(worst, code)
+    subject = "{name}: equation {at + 1}"
+    verdict = check_equation(subject, spacetime, conventions, equation) catch e {
+      worst = max(worst, e.report(subject))
+      continue
+    }
+
+    verdicts.push(verdict)
   }
 
-  if worst > 0 { fail Failure.reported(worst) }
+  if worst > 0 { return worst }
 
   count = spacetime.listing.tensors.sum(tensor => tensor.entries.size)
-  Console.print("{shown_name(file)}: no contradictions in {count.with_noun("table", "tables")}")
+  Console.print("{name}: no contradictions in {count.with_noun("table", "tables")}")
   for verdict in verdicts { Console.print(verdict) }
+  0
 }
 
 // Returns the line that says that the equation holds.
@@ -136,12 +131,12 @@ fn check_equation(
   equation: Equation,
 ) -> Text {
   // It succeeds just when the equation holds, by a sound metric, at every point that isn't skipped.
-  claim if succeeds { survey returned _ }
-  claim every survey returned found {
+  claim if succeeds { points_to_work returned _ }
+  claim every points_to_work returned found {
     succeeds == (found.flawed.is_empty() and every place in found.sites { place.holds(equation) })
   }
 
-  found = survey(subject, spacetime, conventions, equation.factors())
+  found = points_to_work(subject, spacetime, conventions, equation.factors())
   var problems = explain_flaws(found.flawed, conventions.metric())
   for at, place in found.sites {
     invariant problems.is_empty()
@@ -152,7 +147,7 @@ fn check_equation(
     }
   }
 
-  if not problems.is_empty() { fail Failure.failed_points(subject, problems) }
+  if not problems.is_empty() { fail Failure.failed_checks(problems) }
 
   points = spacetime.listing.points.size.with_noun("point", "points")
   "{subject} holds at {found.sites.size.with_commas()} of {points}"
@@ -163,24 +158,26 @@ fn expand_file(file: cli.File, options: Expand) {
 }
 
 fn contract(file: cli.File, text: Str, options: Contract) -> u8 {
-  sum = Sum.parse(text) catch e { return refuse(e) }
-  conventions = Conventions(options.metric, options.stored) catch e { return refuse(e) }
-  run(file, () => contract_file(file, sum, conventions, options.nonzero))
+  sum = Sum.parse(text)
+  conventions = Conventions(options.metric, options.stored)
+  run(file, name => contract_file(file, name, sum, conventions, options.nonzero))
 }
 
-fn refuse(refusal: Refusal) -> u8 {
-  cli.report(cli.invalid("curvature", system.unquoted_line(refusal.message)))
-}
-
-fn contract_file(file: cli.File, sum: Sum, conventions: Conventions, only_nonzero: Bool) {
+fn contract_file(
+  file: cli.File,
+  name: Str,
+  sum: Sum,
+  conventions: Conventions,
+  only_nonzero: Bool,
+) {
   claim before Console.print(_) {
-    any survey returned found { found.flawed.is_empty() }
+    any points_to_work returned found { found.flawed.is_empty() }
   }
 
-  spacetime = load_with(file, conventions)
-  found = survey(shown_name(file), spacetime, conventions, sum.factors())
+  spacetime = load_and_check_options(file, conventions)
+  found = points_to_work(name, spacetime, conventions, sum.factors())
   if not found.flawed.is_empty() {
-    fail Failure.failed_points(shown_name(file), explain_flaws(found.flawed, conventions.metric()))
+    fail Failure.failed_checks(explain_flaws(found.flawed, conventions.metric()))
   }
 
   coordinates = spacetime.listing.coordinates
@@ -192,17 +189,8 @@ fn contract_file(file: cli.File, sum: Sum, conventions: Conventions, only_nonzer
   }
 }
 
-fn load_with(file: cli.File, conventions: Conventions) -> Spacetime {
-  spacetime = load(file)
-  conventions.check_options(spacetime.listing) catch e {
-    fail Failure.refused("{shown_name(file)}: {e.message}")
-  }
-
-  spacetime
-}
-
 // Finds the points to work at, and names the others on standard error, after `subject`.
-fn survey(
+fn points_to_work(
   subject: Str,
   spacetime: Spacetime,
   conventions: Conventions,
@@ -214,7 +202,7 @@ fn survey(
   }
 
   conventions.check_factors(factors, spacetime.listing) catch e {
-    fail Failure.refused("{subject}: {e.message}")
+    fail Failure.bad_input(:in_file(e.message))
   }
 
   found = site.survey(spacetime, conventions, factors)
@@ -223,16 +211,16 @@ fn survey(
   }
 
   if found.sites.is_empty() and found.flawed.is_empty() {
-    fail Failure.refused("{subject}: there's no point to work at")
+    fail Failure.bad_input(:in_file("there's no point to work at"))
   }
 
   found
 }
 
-fn compare_file(file: cli.File) {
+fn compare_file(file: cli.File, name: Str) {
   // It says that the readers agree only if they made the same of the same text.
   claim before Console.print(_) {
-    any interpret(_, our_text) returned loaded {
+    any interpret(our_text) returned loaded {
       any OldPython.read_file(their_text) returned old_reading {
         our_text == their_text and contents.of(loaded) == old_reading
       }
@@ -240,16 +228,16 @@ fn compare_file(file: cli.File) {
   }
 
   text = read_text(file)
-  ours = contents.of(interpret(file, text))
+  ours = contents.of(interpret(text))
   theirs = OldPython.read_file(text) catch e {
-    fail Failure.different(["the old reader refuses it: {e.message}"])
+    fail Failure.failed_checks(["the old reader refuses it: {e.message}"])
   }
 
   differences = contents.differences(ours, theirs)
-  if not differences.is_empty() { fail Failure.different(differences) }
+  if not differences.is_empty() { fail Failure.failed_checks(differences) }
 
   count = ours.tables.sum(full => full.nonzero.size)
-  Console.print("{shown_name(file)}: both readers agree on every component ({count} nonzero)")
+  Console.print("{name}: both readers agree on every component ({count} nonzero)")
 }
 
 fn rewrite_file(file: cli.File, out: Path?) {
@@ -268,63 +256,63 @@ fn rewrite_file(file: cli.File, out: Path?) {
 
   loaded = load(file)
   text = rewriting.write(loaded) catch e {
-    line = if e.line is some(number) { ":{number}" } else { "" }
-    fail Failure.unwritten("{shown_name(file)}{line}: {e.message}")
+    fail Failure.unwritten(
+      if e.line is some(line) { :on_line(line, e.message) } else { :in_file(e.message) }
+    )
   }
 
   {
     // The old writer has no comments, so replacing the input would lose those for good.
     if out is some(path) and io.is_same_file(file.path(), path) {
-      fail Failure.unwritten("{shown_name(file)}: --out can't be the file that's being read")
+      fail Failure.unwritten(:in_file("--out can't be the file that's being read"))
     }
 
     save(out, text)
   } catch io.Error(e) {
-    fail Failure.unwritten("{e.unquoted()}")
+    fail Failure.unwritten(:from_system(e))
   }
 }
 
 fn save(out: Path?, text: Str) { io.save_or_print(out, add => add(text)) }
 
-// Runs a command on one file, reports any failure on standard error, and returns the exit code.
-fn run(file: cli.File, command: fn() fails Failure) -> u8 {
-  command() catch failure {
-    return match failure {
-      :contradictory(found) => {
-        for contradiction in found { io.print_error(contradiction.report(shown_name(file))) }
-        1
-      }
-      :different(differences) => {
-        for difference in differences { io.print_error("{shown_name(file)}: {difference}") }
-        1
-      }
-      :failed_points(subject, problems) => {
-        for problem in problems { io.print_error("{subject}: {problem}") }
-        1
-      }
-      :refused(message) | :unreadable(message) => io.report(2, system.unquoted_line(message))
-      :reported(exit_code) => exit_code
-      :unwritten(message) => io.report(3, system.unquoted_line(message))
-    }
-  }
-
+// Runs a command on one file, and returns the exit code. The command is given the file's name.
+fn run(file: cli.File, command: fn(Str) fails Failure) -> u8 {
+  name = shown_name(file)
+  command(name) catch e { return e.report(name) }
   0
 }
 
 // Carries on past a bad file, so that one run can go through a whole catalog.
-fn run_each(files: Files, command: fn(cli.File) fails Failure) -> u8 {
+fn worst_code(files: Files, command: fn(cli.File) -> u8) -> u8 {
   var worst: u8 = 0
-  for file in files { worst = max(worst, run(file, () => command(file))) }
+  for file in files { worst = max(worst, command(file)) }
   worst
+}
+
+// A file's name as it's printed, which can neither split a line nor command a terminal.
+fn shown_name(file: cli.File) -> Text { file.text().char_list().map(shown_character).join("") }
+
+fn shown_character(character: Char) -> Text {
+  if not character.is_unsafe_to_print() { return "{character}" }
+
+  // `unquoted_line` would leave a tab as it is.
+  if character == '\t' { `\x09` } else { "{system.unquoted_line("{character}")}" }
+}
+
+// It fails only for a malformed sum, equation or option, and before any file is read.
+fn carry_out(command: Command) -> u8 {
+  match command {
+    :check(files, options) => check(files, options)
+    :expand(file, options) => run(file, _ => expand_file(file, options))
+    :contract(file, sum, options) => contract(file, sum.text(), options)
+    :compare(files) => worst_code(files, file => run(file, name => compare_file(file, name)))
+    :rewrite(file, options) => run(file, _ => rewrite_file(file, options.out?.path()))
+  }
 }
 
 fn main() -> u8 {
   command = cli.read<Command>("curvature") catch e { return cli.report(e) }
-  match command {
-    :check(files, options) => check(files, options)
-    :expand(file, options) => run(file, () => expand_file(file, options))
-    :contract(file, sum, options) => contract(file, sum.text(), options)
-    :compare(files) => run_each(files, compare_file)
-    :rewrite(file, options) => run(file, () => rewrite_file(file, options.out?.path()))
+  carry_out(command) catch Refusal(refusal) {
+    cli.report(cli.invalid("curvature", system.unquoted_line(refusal.message)))
   }
 }
