@@ -50,7 +50,7 @@ pub fn remove(lines: [Str]) -> List<Str> {
     if is_title(line) { ends_at_first_tabbed_mark(line, result[at]) }
   }
 
-  dimension = lines.first_where(line => line.words().first() == "point").map(count_values)
+  dimension = lines.first_where(line => keyword(line) == "point").map(count_values)
   lines.map(line => kept_part(line, dimension))
 }
 
@@ -59,16 +59,29 @@ fn kept_part(line: Str, dimension: Int?) -> Str {
   claim may_hold_marks(line) or has_no_comment(result)
   claim if is_title(line) { ends_at_first_tabbed_mark(line, result) }
 
-  if line.starts_with("spacetime ") or line.starts_with("spacetime\t") {
-    before_tabbed_comment(line)
-  } else if line.starts_with("coordinates ") or line.starts_with("coordinates\t") {
-    match dimension {
+  match keyword(line) {
+    "spacetime" => before_tabbed_comment(line)
+    "coordinates" => match dimension {
       some(count) => counted_coordinates(line, count)
       none => uncounted_coordinates(line)
     }
-  } else {
-    before_comment(line)
+    "point" | "tensor" | "at" => before_comment_after_name(line)
+    else => before_comment(line)
   }
+}
+
+// A keyword ends at the first space or tab.
+fn keyword(line: Str) -> Str {
+  line[..line.bytes.find_where(byte => byte is ' ' | '\t') else line.size]
+}
+
+fn before_comment(line: Str) -> Str { line[..comment_start(line, 0)] }
+
+// The old writer puts a point's or a tensor's name one space after the keyword, so a `#` just there
+// starts the name. After a tab or a second space, it starts a comment.
+fn before_comment_after_name(line: Str) -> Str {
+  rest = line[keyword(line).size..].strip_prefix(" #") else return before_comment(line)
+  line[..comment_start(line, line.size - rest.size)]
 }
 
 fn before_tabbed_comment(line: Str) -> Str {
@@ -83,7 +96,8 @@ fn before_tabbed_comment(line: Str) -> Str {
   line
 }
 
-fn count_values(point: Str) -> Int { before_comment(point).words().count() - 2 }
+// A point's values are all its words but the keyword and the name.
+fn count_values(point: Str) -> Int { before_comment_after_name(point).words().count() - 2 }
 
 // A point has a value for each coordinate, which shows where the names end.
 fn counted_coordinates(line: Str, count: Int) -> Str {
@@ -110,13 +124,6 @@ fn uncounted_coordinates(line: Str) -> Str {
 
 fn are_names(words: [Str]) -> Bool {
   words.all(listing.is_name) and Set.of(words).size == words.size
-}
-
-fn before_comment(line: Str) -> Str {
-  // The old writer puts a point's or a tensor's name one space after the keyword.
-  (keyword, _) = line.cut(' ')
-  from = if keyword is "point" | "tensor" | "at" { keyword.size + 2 } else { 0 }
-  line[..comment_start(line, from)]
 }
 
 // Returns where the first comment at or after `from` starts, or else the line's size.

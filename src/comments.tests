@@ -19,6 +19,10 @@ test "the first point's values show where the coordinates end" {
     == "{line}\n\npoint #1 0 0"
 }
 
+test "a tab may follow that point's keyword" {
+  expect uncommented("coordinates t #x #y\npoint\tp 0 0") == "coordinates t #x\npoint\tp 0 0"
+}
+
 test "a comment doesn't make up for a missing coordinate where the old writer can't have put it" {
   comment = each("  #x", "\t#x", " # two words", " #x,", " #x y")
   expect uncommented("coordinates t{comment}\npoint p 0 0") == "coordinates t\npoint p 0 0"
