@@ -6,7 +6,7 @@ import ./listing { Entry, Identity, Tensor, components, label }
 import ./metric { Flaw }
 import ./route { changes_sign, destination }
 import ./site { Mismatch }
-import ./sums
+import ./identities
 import ./swap { Component, Index }
 
 pub data Contradiction { line: Int, summary: Text, reasons: List<Text> }
@@ -71,8 +71,13 @@ fn Sample.trail(self, conflict: Conflict) -> List<Component> {
   shown
 }
 
-pub fn Sample.explain_sum(self, identity: Identity, full: Table, start: Index) -> Contradiction {
-  proved require sums.exact_sum(identity.terms, full, start).above != 0
+pub fn Sample.explain_identity(
+  self,
+  identity: Identity,
+  full: Table,
+  start: Index,
+) -> Contradiction {
+  proved require identities.exact_left_side(identity.terms, full, start).above != 0
 
   var reasons = List<Text>()
   for term in identity.terms {
@@ -87,7 +92,7 @@ pub fn Sample.explain_sum(self, identity: Identity, full: Table, start: Index) -
     reasons.push("{sign}{@equation(Component { index, value })}, {origin}")
   }
 
-  reasons.push("and these add up to {sums.total(identity.terms, full, start)}")
+  reasons.push("and these add up to {identities.left_side(identity.terms, full, start)}")
   @contradiction(identity.line, "the identity {identity.equation} is broken", reasons)
 }
 

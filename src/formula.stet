@@ -83,7 +83,7 @@ pub fn Equation.parse(text: Str) -> Equation {
 
   left = parse_sum(before)
   right = if after is ["0"] { Sum { free: left.free, terms: [] } } else { parse_sum(after) }
-  if right.free != left.free { fail mismatch("sides", left.free, right.free) }
+  if right.free != left.free { fail different_letters("sides", left.free, right.free) }
   Equation { left, right }
 }
 
@@ -113,7 +113,7 @@ fn parse_sum(words: [Str]) -> Sum {
     end = rest.find_where(word => word is "+" | "-") else rest.size
     (term, free) = parse_term(rest[..end], negates)
     if terms.is_empty() { first_free = free }
-    if free != first_free { fail mismatch("terms", first_free, free) }
+    if free != first_free { fail different_letters("terms", first_free, free) }
     terms.push(term)
     if end == rest.size { return Sum { free, terms } }
 
@@ -168,7 +168,7 @@ fn bad_factor(word: Str) -> Refusal {
   Refusal { message: "expected a factor, such as `R[^a,b]` or `S[]`, but found `{word}`" }
 }
 
-fn mismatch(parts: Str, first: [Slot], second: [Slot]) -> Refusal {
+fn different_letters(parts: Str, first: [Slot], second: [Slot]) -> Refusal {
   Refusal { message: "the {parts} have different free letters: {shown(first)} and {shown(second)}" }
 }
 

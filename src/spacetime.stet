@@ -2,7 +2,7 @@
 import ./expansion { Table }
 import ./explain { Contradiction, Sample }
 import ./listing { Entry, Listing, Tensor, components }
-import ./sums
+import ./identities
 import ./swap { Index }
 
 // Only `derive` makes one, so no command can print or save the tables of a contradictory file.
@@ -45,7 +45,7 @@ pub spec fn Spacetime.is_kept_in(self, other: Spacetime) -> Bool {
 
 spec fn is_full_table(full: Table, tensor: Tensor, entries: [Entry]) -> Bool {
   full.expands(tensor.swaps(), components(entries))
-    and every identity in tensor.identities { sums.add_up_to_zero(identity.terms, full) }
+    and every identity in tensor.identities { identities.add_up_to_zero(identity.terms, full) }
 }
 
 spec fn is_contradictory(tensor: Tensor, entries: [Entry]) -> Bool {
@@ -130,11 +130,12 @@ fn derive_table(sample: Sample) -> Table {
 
   var found = List<Contradiction>()
   for at, identity in sample.tensor.identities {
-    invariant found.is_empty()
-      == every done in sample.tensor.identities[..at] { sums.add_up_to_zero(done.terms, full) }
+    invariant found.is_empty() == every done in sample.tensor.identities[..at] {
+      identities.add_up_to_zero(done.terms, full)
+    }
 
-    broken = sums.broken_at(identity.terms, full)
-    found.append(broken.map(index => sample.explain_sum(identity, full, index)))
+    broken = identities.broken_at(identity.terms, full)
+    found.append(broken.map(index => sample.explain_identity(identity, full, index)))
   }
 
   if not found.is_empty() {
@@ -164,8 +165,10 @@ proof fn same_identities_hold(first: Table, second: Table, tensor: Tensor, entri
 
   expansion.expansions_agree(first, second, tensor.swaps(), components(entries))
   prove every identity in tensor.identities {
-    every index: Index { sums.exact_sum(identity.terms, second, index).above == 0 }
+    every index: Index {
+      identities.exact_left_side(identity.terms, second, index).above == 0
+    }
   } by {
-    sums.same_table_same_sum(identity.terms, first, second, index)
+    identities.same_table_same_side(identity.terms, first, second, index)
   }
 }

@@ -1,41 +1,41 @@
-// Checks a sum identity, such as abcd + acdb + adbc = 0, against a full table.
+// Checks a header's identity, such as abcd + acdb + adbc = 0, against a full table.
 import ./expansion { Table }
 import ./fraction { Fraction, Ratio }
 import ./swap { Index, Swap }
 
 // What the terms add up to, with the tensor's letters standing for the coordinates in `index`.
-pub spec fn exact_sum(terms: [Swap], full: Table, index: [Size]) -> Ratio {
+pub spec fn exact_left_side(terms: [Swap], full: Table, index: [Size]) -> Ratio {
   claim result.below > 0
   claim result.above == 0
     or any term in terms { full.ratio(term.image(index, :forward)).above != 0 }
 
   last = terms.last() else return Ratio { above: 0, below: 1 }
   value = full.ratio(last.image(index, :forward)).negated_if(last.negates)
-  exact_sum(terms[..terms.size - 1], full, index).plus(value)
+  exact_left_side(terms[..terms.size - 1], full, index).plus(value)
 }
 
 pub spec fn add_up_to_zero(terms: [Swap], full: Table) -> Bool {
-  every index: Index { exact_sum(terms, full, index).above == 0 }
+  every index: Index { exact_left_side(terms, full, index).above == 0 }
 }
 
-pub proof fn same_table_same_sum(terms: [Swap], first: Table, second: Table, index: Index) {
+pub proof fn same_table_same_side(terms: [Swap], first: Table, second: Table, index: Index) {
   require first.agrees_with(second)
-  claim exact_sum(terms, first, index) == exact_sum(terms, second, index)
+  claim exact_left_side(terms, first, index) == exact_left_side(terms, second, index)
 
   if terms.last() is some(last) {
-    same_table_same_sum(terms[..terms.size - 1], first, second, index)
+    same_table_same_side(terms[..terms.size - 1], first, second, index)
     prove first.ratio(last.image(index, :forward)) == second.ratio(last.image(index, :forward))
   }
 }
 
-pub fn total(terms: [Swap], full: Table, index: Index) -> Fraction {
-  claim result.ratio().equals(exact_sum(terms, full, index))
-  claim result.is_zero() == (exact_sum(terms, full, index).above == 0)
+pub fn left_side(terms: [Swap], full: Table, index: Index) -> Fraction {
+  claim result.ratio().equals(exact_left_side(terms, full, index))
+  claim result.is_zero() == (exact_left_side(terms, full, index).above == 0)
 
   var sum = Fraction.zero()
   for at, term in terms {
     // The code cancels as it goes and `exact_sum` doesn't, so they're equal only as numbers.
-    invariant sum.ratio().equals(exact_sum(terms[..at], full, index))
+    invariant sum.ratio().equals(exact_left_side(terms[..at], full, index))
 
     value = full.value(term.reordered(index, :forward)).negated_if(term.negates)
     spec before = sum.ratio()
@@ -43,7 +43,7 @@ pub fn total(terms: [Swap], full: Table, index: Index) -> Fraction {
     proof fraction.sums_of_equals(
       sum.ratio(),
       before,
-      exact_sum(terms[..at], full, index),
+      exact_left_side(terms[..at], full, index),
       value.ratio(),
     )
   }
@@ -54,7 +54,7 @@ pub fn total(terms: [Swap], full: Table, index: Index) -> Fraction {
 // Returns indexes at which the terms don't add up to zero. One wrong entry breaks many reorderings
 // of the same sum, so there's just one index for each set of listed entries that's involved.
 pub fn broken_at(terms: [Swap], full: Table) -> List<Index> {
-  claim every index in result { exact_sum(terms, full, index).above != 0 }
+  claim every index in result { exact_left_side(terms, full, index).above != 0 }
   claim result.is_empty() == add_up_to_zero(terms, full)
 
   var broken = List<Index>(), reported = Set<List<Size>>()
@@ -62,10 +62,12 @@ pub fn broken_at(terms: [Swap], full: Table) -> List<Index> {
   for index in suspects {
     invariant broken.is_empty() == reported.is_empty()
     invariant if broken.is_empty() {
-      every done in suspects { _rest.has(done) or exact_sum(terms, full, done).above == 0 }
+      every done in suspects {
+        _rest.has(done) or exact_left_side(terms, full, done).above == 0
+      }
     }
 
-    if total(terms, full, index).is_zero() { continue }
+    if left_side(terms, full, index).is_zero() { continue }
 
     sources = terms.filter_map(term => full.source(term.reordered(index, :forward))).sorted()
     if reported.add(sources) { broken.push(index) }

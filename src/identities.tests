@@ -33,7 +33,7 @@ test "a sum is found even where the component at its own index is zero" {
   value = Fraction.parse("1/2") else panic("this is a fraction")
   full = expand([], [Component { index: [0, 1, 2, 3], value }])
   expect broken_at(swaps("-bcda"), full) == [[3, 0, 1, 2]]
-  expect total(swaps("-bcda"), full, [3, 0, 1, 2]) == value.negated()
+  expect left_side(swaps("-bcda"), full, [3, 0, 1, 2]) == value.negated()
 }
 
 type Slot = Size where it < 2
@@ -70,7 +70,7 @@ test "an identity is broken just where a dense model says so" (
       listed.push(slots)
     }
 
-    expect total(parsed, full, index) == Fraction.parse("{twelfths}/12")
+    expect left_side(parsed, full, index) == Fraction.parse("{twelfths}/12")
     if twelfths != 0 { broken.add(listed.sorted()) }
     if reported.has(index) { shown.push(listed.sorted()) }
   }
