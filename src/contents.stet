@@ -102,7 +102,7 @@ pub proof fn equal_contents_keep_tables(
       if left.is_zero() and right.is_zero() { left == right }
     }
   } by {
-    fraction.equality_is_by_value(left, right)
+    fraction.exact_is_faithful(left, right)
   }
 
   prove every at, item in ours.tables { item == theirs.tables[at] and comes_from(item, second) }

@@ -1,5 +1,6 @@
 // Derives a full table from the entries that a file lists, or finds the entries that conflict.
-import ./fraction { Fraction, Ratio, negation_laws }
+import ./fraction { Fraction, negation_laws }
+import ./rational { Rational }
 import ./route { Route, Step, changes_sign, destination, is_declared }
 import ./swap { Component, Index, Swap }
 
@@ -19,14 +20,12 @@ pub data Conflict { first: Size, second: Size, route: Route }
 
 pub data Conflicts { found: List<Conflict> }
 
-pub spec fn Table.ratio(self, index: [Size]) -> Ratio {
-  claim result.below > 0
-
-  @cells.get(index)?.value.ratio() else Ratio { above: 0, below: 1 }
+pub spec fn Table.exact(self, index: [Size]) -> Rational {
+  @cells.get(index)?.value.exact() else Rational.zero()
 }
 
 pub fn Table.value(self, index: [Size]) -> Fraction {
-  claim result.ratio() == @ratio(index)
+  claim result.exact() == @exact(index)
 
   @cells.get(index)?.value else Fraction.zero()
 }

@@ -4,6 +4,7 @@ import ./expansion { Conflict, Table }
 import ./fraction { negation_laws }
 import ./listing { Entry, Identity, Tensor, components, label }
 import ./metric { Flaw }
+import ./rational { Rational }
 import ./route { changes_sign, destination }
 import ./site { Mismatch }
 import ./identities
@@ -77,7 +78,7 @@ pub fn Sample.explain_identity(
   full: Table,
   start: Index,
 ) -> Contradiction {
-  proved require identities.exact_left_side(identity.terms, full, start).above != 0
+  proved require identities.exact_left_side(identity.terms, full, start) != Rational.zero()
 
   var reasons = List<Text>()
   for term in identity.terms {

@@ -3,59 +3,25 @@ part proofs/fraction
 
 import big { Integer, Nat }
 import ./divisors { gcd, greatest_common }
-import ./rational { Rational }
+import ./rational { Ratio, Rational }
 
 // A Fraction is kept in lowest terms, so `==` compares values.
 pub type Fraction { numerator: Integer, denominator: Nat }
   claim @denominator.value() > 0 and gcd(@numerator.magnitude.value(), @denominator.value()) == 1
 
-// A fraction as it's taught at school. Nothing is ever cancelled, so claims can be stated plainly.
-pub spec data Ratio { above: Int, below: Int }
-
-pub spec fn Ratio.equals(self, other: Ratio) -> Bool {
-  @below > 0 and other.below > 0 and @above * other.below == other.above * @below
-}
-
-pub spec fn Ratio.plus(self, other: Ratio) -> Ratio {
-  Ratio { above: @above * other.below + other.above * @below, below: @below * other.below }
-}
-
-pub spec fn Ratio.times(self, other: Ratio) -> Ratio {
-  Ratio { above: @above * other.above, below: @below * other.below }
-}
-
-pub spec fn Ratio.negated_if(self, negates: Bool) -> Ratio {
-  Ratio { above: if negates { -@above } else { @above }, below: @below }
-}
-
-pub spec fn Fraction.ratio(self) -> Ratio {
+spec fn Fraction.ratio(self) -> Ratio {
   Ratio { above: @numerator.value(), below: @denominator.value() }
 }
 
+// The number that the fraction stands for. State claims about arithmetic in this.
 pub spec fn Fraction.exact(self) -> Rational {
   opaque
   Rational.of(@ratio())
 }
 
 // Every conflict is decided by `==`, and this says that it compares the numbers.
-pub proof fn equality_is_by_value(first: Fraction, second: Fraction) {
-  claim (first == second) == first.ratio().equals(second.ratio())
-
-  if first.ratio().equals(second.ratio()) {
-    divisors.lowest_terms_are_unique(
-      first.numerator.magnitude.value(),
-      first.denominator.value(),
-      second.numerator.magnitude.value(),
-      second.denominator.value(),
-    )
-    first.numerator.equals_by_value(second.numerator)
-    first.denominator.equals_by_value(second.denominator)
-  }
-}
-
 pub proof fn exact_is_faithful(first: Fraction, second: Fraction) {
   claim (first == second) == (first.exact() == second.exact())
-  claim first.is_zero() == (first.exact() == Rational.zero())
 
   equality_is_by_value(first, second)
   rational.of_is_by_value(first.ratio(), second.ratio())
@@ -109,14 +75,12 @@ pub proof fn spelling_is_exact(first: Fraction, second: Fraction) {
 }
 
 pub fn Fraction.zero() -> Fraction {
-  claim result.ratio() == Ratio { above: 0, below: 1 }
   claim result.exact() == Rational.zero()
 
   Fraction { numerator: Integer.from_int(0), denominator: Nat.from_u64(1) }
 }
 
 pub fn Fraction.one() -> Fraction {
-  claim result.ratio() == Ratio { above: 1, below: 1 }
   claim result.exact() == Rational.one()
 
   Fraction { numerator: Integer.from_int(1), denominator: Nat.from_u64(1) }
@@ -125,7 +89,9 @@ pub fn Fraction.one() -> Fraction {
 // Reads text such as "3" or "-2/27", which needn't be in lowest terms.
 pub fn Fraction.parse(text: Str) -> Fraction? {
   claim (result is not none) == is_fraction(text)
-  claim if result is some(value) { value.ratio().equals(meaning(text)) }
+  claim if result is some(value) { value.exact() == Rational.of(meaning(text)) } by {
+    if result is some(parsed) { rational.of_is_by_value(parsed.ratio(), meaning(text)) }
+  }
 
   (above, below) = text.trim_prefix("-").cut('/')
   magnitude = try Nat.parse_decimal(above, max_digits: text.size)
@@ -136,7 +102,9 @@ pub fn Fraction.parse(text: Str) -> Fraction? {
 }
 
 pub fn Fraction.is_zero(self) -> Bool {
-  claim result == (@ratio().above == 0)
+  claim result == (@exact() == Rational.zero()) by {
+    rational.of_is_by_value(@ratio(), Ratio { above: 0, below: 1 })
+  }
 
   @numerator.is_zero()
 }
@@ -148,7 +116,9 @@ pub fn Fraction.negated(self) -> Fraction {
 }
 
 pub fn Fraction.negated_if(self, negates: Bool) -> Fraction {
-  claim result.ratio() == @ratio().negated_if(negates)
+  claim result.exact() == @exact().negated_if(negates) by {
+    rational.of_negation(@ratio(), negates)
+  }
 
   if negates { @negated() } else { self }
 }
@@ -162,10 +132,8 @@ pub proof fn negation_laws(value: Fraction) {
 }
 
 pub fn Fraction.plus(take self, other: Fraction) -> Fraction {
-  claim result.ratio().equals((old self).ratio().plus(other.ratio()))
   claim result.exact() == (old self).exact().plus(other.exact()) by {
-    rational.of_sum((old self).ratio(), other.ratio())
-    rational.of_is_by_value(result.ratio(), (old self).ratio().plus(other.ratio()))
+    ratios_add(result, old self, other)
   }
 
   if other.is_zero() { return self }
@@ -189,12 +157,11 @@ pub fn Fraction.plus(take self, other: Fraction) -> Fraction {
   prove exact.above == scaled.above * common.value()
     and exact.below == scaled.below * common.value()
   sum = lowest_terms(numerator, denominator)
-  proof equals_is_transitive(sum.ratio(), scaled, exact)  // Both cancellations keep the value.
+  proof rational.equals_is_transitive(sum.ratio(), scaled, exact)  // Cancelling keeps the value.
   sum
 }
 
 pub fn Fraction.times(self, other: Fraction) -> Fraction {
-  claim result.ratio().equals(@ratio().times(other.ratio()))
   claim result.exact() == @exact().times(other.exact()) by {
     rational.of_product(@ratio(), other.ratio())
     rational.of_is_by_value(result.ratio(), @ratio().times(other.ratio()))
@@ -205,7 +172,10 @@ pub fn Fraction.times(self, other: Fraction) -> Fraction {
 
 pub fn Fraction.reciprocal(self) -> Fraction {
   require not @is_zero()
-  claim result.ratio().times(@ratio()).equals(Ratio { above: 1, below: 1 })
+  claim result.exact().times(@exact()) == Rational.one() by {
+    rational.of_product(result.ratio(), @ratio())
+    rational.of_is_by_value(result.ratio().times(@ratio()), Ratio { above: 1, below: 1 })
+  }
 
   numerator = Integer.from_sign_and_magnitude(@numerator.negative, @denominator)
   lowest_terms(numerator, @numerator.magnitude)

@@ -1,21 +1,21 @@
 // Checks a header's identity, such as abcd + acdb + adbc = 0, against a full table.
 import ./expansion { Table }
-import ./fraction { Fraction, Ratio }
+import ./fraction { Fraction }
+import ./rational { Rational }
 import ./swap { Index, Swap }
 
 // What the terms add up to, with the tensor's letters standing for the coordinates in `index`.
-pub spec fn exact_left_side(terms: [Swap], full: Table, index: [Size]) -> Ratio {
-  claim result.below > 0
-  claim result.above == 0
-    or any term in terms { full.ratio(term.image(index, :forward)).above != 0 }
+pub spec fn exact_left_side(terms: [Swap], full: Table, index: [Size]) -> Rational {
+  claim result == Rational.zero()
+    or any term in terms { full.exact(term.image(index, :forward)) != Rational.zero() }
 
-  last = terms.last() else return Ratio { above: 0, below: 1 }
-  value = full.ratio(last.image(index, :forward)).negated_if(last.negates)
+  last = terms.last() else return Rational.zero()
+  value = full.exact(last.image(index, :forward)).negated_if(last.negates)
   exact_left_side(terms[..terms.size - 1], full, index).plus(value)
 }
 
 pub spec fn add_up_to_zero(terms: [Swap], full: Table) -> Bool {
-  every index: Index { exact_left_side(terms, full, index).above == 0 }
+  every index: Index { exact_left_side(terms, full, index) == Rational.zero() }
 }
 
 pub proof fn same_table_same_side(terms: [Swap], first: Table, second: Table, index: Index) {
@@ -24,37 +24,27 @@ pub proof fn same_table_same_side(terms: [Swap], first: Table, second: Table, in
 
   if terms.last() is some(last) {
     same_table_same_side(terms[..terms.size - 1], first, second, index)
-    prove first.ratio(last.image(index, :forward)) == second.ratio(last.image(index, :forward))
+    prove first.exact(last.image(index, :forward)) == second.exact(last.image(index, :forward))
   }
 }
 
 pub fn left_side(terms: [Swap], full: Table, index: Index) -> Fraction {
-  claim result.ratio().equals(exact_left_side(terms, full, index))
-  claim result.is_zero() == (exact_left_side(terms, full, index).above == 0)
+  claim result.exact() == exact_left_side(terms, full, index)
 
-  var sum = Fraction.zero()
+  var total = Fraction.zero()
   for at, term in terms {
-    // The code cancels as it goes and `exact_sum` doesn't, so they're equal only as numbers.
-    invariant sum.ratio().equals(exact_left_side(terms[..at], full, index))
+    invariant total.exact() == exact_left_side(terms[..at], full, index)
 
-    value = full.value(term.reordered(index, :forward)).negated_if(term.negates)
-    spec before = sum.ratio()
-    sum = sum.plus(value)
-    proof fraction.sums_of_equals(
-      sum.ratio(),
-      before,
-      exact_left_side(terms[..at], full, index),
-      value.ratio(),
-    )
+    total = total.plus(full.value(term.reordered(index, :forward)).negated_if(term.negates))
   }
 
-  sum
+  total
 }
 
 // Returns indexes at which the terms don't add up to zero. One wrong entry breaks many reorderings
 // of the same sum, so there's just one index for each set of listed entries that's involved.
 pub fn broken_at(terms: [Swap], full: Table) -> List<Index> {
-  claim every index in result { exact_left_side(terms, full, index).above != 0 }
+  claim every index in result { exact_left_side(terms, full, index) != Rational.zero() }
   claim result.is_empty() == add_up_to_zero(terms, full)
 
   var broken = List<Index>(), reported = Set<List<Size>>()
@@ -63,7 +53,7 @@ pub fn broken_at(terms: [Swap], full: Table) -> List<Index> {
     invariant broken.is_empty() == reported.is_empty()
     invariant if broken.is_empty() {
       every done in suspects {
-        _rest.has(done) or exact_left_side(terms, full, done).above == 0
+        _rest.has(done) or exact_left_side(terms, full, done) == Rational.zero()
       }
     }
 

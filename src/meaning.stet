@@ -53,5 +53,5 @@ spec fn Site.weight(self, height: Height, index: [Size], at: Int, column: Size) 
 
 spec fn Site.stored_value(self, tensor: Str, index: [Size]) -> Rational {
   full = @spacetime.tables.get(tensor)?.get(@point) else return Rational.zero()
-  Rational.of(full.ratio(index))
+  full.exact(index)
 }

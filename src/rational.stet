@@ -1,7 +1,6 @@
-// The rational numbers and their laws, for proofs. Unlike a Ratio, each has just one form, so a
-// claim about a long sum of products can use `==`.
+// The rational numbers and their laws. Claims about arithmetic are stated in these, since each has
+// just one form, and so `==` compares them.
 import ./divisors { gcd }
-import ./fraction { Ratio }
 
 pub spec type Rational { above: Int, below: Int }
   claim is_lowest(@above, @below)
@@ -9,6 +8,26 @@ pub spec type Rational { above: Int, below: Int }
 spec fn is_lowest(above: Int, below: Int) -> Bool {
   opaque
   below > 0 and gcd(max(above, -above), below) == 1
+}
+
+// A fraction as it's written, with nothing cancelled. It's only for defining Rational, and for
+// tying a Fraction's digits to one.
+pub spec data Ratio { above: Int, below: Int }
+
+pub spec fn Ratio.equals(self, other: Ratio) -> Bool {
+  @below > 0 and other.below > 0 and @above * other.below == other.above * @below
+}
+
+pub spec fn Ratio.plus(self, other: Ratio) -> Ratio {
+  Ratio { above: @above * other.below + other.above * @below, below: @below * other.below }
+}
+
+pub spec fn Ratio.times(self, other: Ratio) -> Ratio {
+  Ratio { above: @above * other.above, below: @below * other.below }
+}
+
+pub spec fn Ratio.negated_if(self, negates: Bool) -> Ratio {
+  Ratio { above: if negates { -@above } else { @above }, below: @below }
 }
 
 pub spec fn Rational.of(ratio: Ratio) -> Rational {
@@ -36,6 +55,16 @@ pub spec fn Rational.times(self, other: Rational) -> Rational {
   Rational.of(@ratio().times(other.ratio()))
 }
 
+pub spec fn Rational.negated_if(self, negates: Bool) -> Rational {
+  opaque
+  Rational.of(@ratio().negated_if(negates))
+}
+
+pub proof fn equals_is_transitive(first: Ratio, second: Ratio, third: Ratio) {
+  require first.equals(second), second.equals(third)
+  claim first.equals(third)
+}
+
 proof fn of_keeps_value(ratio: Ratio) {
   require ratio.below > 0
   claim Rational.of(ratio).ratio().equals(ratio)
@@ -50,7 +79,7 @@ pub proof fn of_is_by_value(first: Ratio, second: Ratio) {
   (a, b) = (Rational.of(first), Rational.of(second))
   of_keeps_value(second)
   if first.equals(second) {
-    fraction.equals_is_transitive(a.ratio(), first, second)
+    equals_is_transitive(a.ratio(), first, second)
     divisors.lowest_terms_are_unique(
       max(a.above, -a.above),
       a.below,
@@ -78,6 +107,14 @@ pub proof fn of_product(first: Ratio, second: Ratio) {
   of_keeps_value(first)
   equals_are_interchangeable(a, first, b, second)
   of_is_by_value(a.times(b), first.times(second))
+}
+
+pub proof fn of_negation(ratio: Ratio, negates: Bool) {
+  require ratio.below > 0
+  claim Rational.of(ratio).negated_if(negates) == Rational.of(ratio.negated_if(negates))
+
+  of_keeps_value(ratio)
+  of_is_by_value(Rational.of(ratio).ratio().negated_if(negates), ratio.negated_if(negates))
 }
 
 proof fn equals_are_interchangeable(a: Ratio, same_a: Ratio, b: Ratio, same_b: Ratio) {

@@ -3,6 +3,7 @@ import ./expansion { Table }
 import ./explain { Contradiction, Sample }
 import ./listing { Entry, Listing, Tensor, components }
 import ./identities
+import ./rational { Rational }
 import ./swap { Index }
 
 // Only `derive` makes one, so no command can print or save the tables of a contradictory file.
@@ -166,7 +167,7 @@ proof fn same_identities_hold(first: Table, second: Table, tensor: Tensor, entri
   expansion.expansions_agree(first, second, tensor.swaps(), components(entries))
   prove every identity in tensor.identities {
     every index: Index {
-      identities.exact_left_side(identity.terms, second, index).above == 0
+      identities.exact_left_side(identity.terms, second, index) == Rational.zero()
     }
   } by {
     identities.same_table_same_side(identity.terms, first, second, index)

@@ -14,7 +14,7 @@ pub spec fn Sparse.exact(self, index: [Size]) -> Rational {
 pub fn Sparse.zeros() -> Sparse { Sparse { nonzero: Map() } }
 
 pub fn Sparse.of(full: Table) -> Sparse {
-  claim every index: Index { result.exact(index) == Rational.of(full.ratio(index)) } by {
+  claim every index: Index { result.exact(index) == full.exact(index) } by {
     exact_is_faithful(full.value(index), Fraction.zero())
   }
 

@@ -1,14 +1,26 @@
 part of fraction
 
-// A sum doesn't depend on how its first term is written.
-pub proof fn sums_of_equals(sum: Ratio, first: Ratio, same: Ratio, second: Ratio) {
-  require sum.equals(first.plus(second)), first.equals(same), second.below > 0
-  claim sum.equals(same.plus(second))
+proof fn equality_is_by_value(first: Fraction, second: Fraction) {
+  claim (first == second) == first.ratio().equals(second.ratio())
+
+  if first.ratio().equals(second.ratio()) {
+    divisors.lowest_terms_are_unique(
+      first.numerator.magnitude.value(),
+      first.denominator.value(),
+      second.numerator.magnitude.value(),
+      second.denominator.value(),
+    )
+    first.numerator.equals_by_value(second.numerator)
+    first.denominator.equals_by_value(second.denominator)
+  }
 }
 
-pub proof fn equals_is_transitive(first: Ratio, second: Ratio, third: Ratio) {
-  require first.equals(second), second.equals(third)
-  claim first.equals(third)
+proof fn ratios_add(sum: Fraction, first: Fraction, second: Fraction) {
+  require sum.ratio().equals(first.ratio().plus(second.ratio()))
+  claim sum.exact() == first.exact().plus(second.exact())
+
+  rational.of_sum(first.ratio(), second.ratio())
+  rational.of_is_by_value(sum.ratio(), first.ratio().plus(second.ratio()))
 }
 
 proof fn spelling_reads_back(value: Fraction) {
