@@ -1,13 +1,10 @@
 import sim
+import ./fraction { parsed }
+import ./small_tables { Axis, Rule, Value }
 
-type Slot = Size where it < 3
-type Value = Int where -2 <= it <= 2
-type Order = abc | acb | bac | bca | cab | cba
+data Listed { index: [Axis; 3], value: Value }
 
-data Rule { order: Order, negates: Bool }
-data Listed { index: [Slot; 3], value: Value }
-
-fn whole(number: Int) -> Fraction { Fraction.parse("{number}") else panic("this is a fraction") }
+fn whole(number: Int) -> Fraction { parsed("{number}") }
 
 fn Rule.swap(self) -> Swap {
   Swap.between("abc", @order.name, @negates) else panic("this is a reordering")
@@ -135,7 +132,7 @@ test "deleting the reported entries leaves no conflict" (rules: List<Rule>, list
 }
 
 test "symmetry in one pair and antisymmetry in an overlapping pair leave only zero" (
-  index: [Slot; 3],
+  index: [Axis; 3],
 ) {
   rules = [Rule { order: :bac, negates: false }, Rule { order: :acb, negates: true }]
   expect expand_listed(rules, [Listed { index, value: 1 }]) fails Conflicts {

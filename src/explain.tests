@@ -1,12 +1,10 @@
 // These tests read an explanation as a physicist would, from its words and the file's alone.
 import ./parser
+import ./small_tables { Rule, Value }
 import ./spacetime { derive }
 
 type Coordinate = x | y | z
-type Value = Int where -2 <= it <= 2
-type Order = abc | acb | bac | bca | cab | cba
 
-data Rule { order: Order, negates: Bool }
 data Listed { index: [Coordinate; 3], value: Value }
 
 // A component as it's printed, as in "T[x,y,z] = 1".

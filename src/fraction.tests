@@ -1,4 +1,4 @@
-fn parsed(text: Str) -> Fraction {
+pub fn parsed(text: Str) -> Fraction {
   Fraction.parse(text) else panic("a test's fraction is valid")
 }
 

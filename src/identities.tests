@@ -1,4 +1,5 @@
 import ./expansion { expand }
+import ./fraction { parsed }
 import ./swap { Component }
 
 fn swaps(words: Str) -> List<Swap> {
@@ -9,9 +10,7 @@ fn swaps(words: Str) -> List<Swap> {
 }
 
 fn riemann(listed: [(Index, Str)]) -> Table {
-  entries = listed.map(((index, text)) => {
-    Component { index, value: Fraction.parse(text) else panic("this is a fraction") }
-  })
+  entries = listed.map(((index, text)) => { Component { index, value: parsed(text) } })
 
   expand(swaps("-bacd -abdc cdab"), entries)
 }
@@ -30,7 +29,7 @@ test "in four dimensions, the first Bianchi identity ties just three entries tog
 }
 
 test "a sum is found even where the component at its own index is zero" {
-  value = Fraction.parse("1/2") else panic("this is a fraction")
+  value = parsed("1/2")
   full = expand([], [Component { index: [0, 1, 2, 3], value }])
   expect broken_at(swaps("-bcda"), full) == [[3, 0, 1, 2]]
   expect left_side(swaps("-bcda"), full, [3, 0, 1, 2]) == value.negated()
@@ -50,7 +49,7 @@ test "an identity is broken just where a dense model says so" (
 ) {
   full = expand([], values.map((index, value) => Component {
     index: index.map(slot => Size(slot)),
-    value: Fraction.parse("{value.0}/{value.1}") else panic("this is a fraction"),
+    value: parsed("{value.0}/{value.1}"),
   }))
 
   parsed =

@@ -1,3 +1,5 @@
+import ./fraction { parsed }
+
 test "each letter of the word stands for the coordinate in that letter's slot" {
   cycle = Swap.between("abcd", "acdb", negates: false) else panic("this is a reordering")
   expect cycle.reordered([5, 6, 7, 8], :forward) == [5, 7, 8, 6]
@@ -6,7 +8,7 @@ test "each letter of the word stands for the coordinate in that letter's slot" {
 
 test "a swap may change the sign" (negates: Bool, direction: Direction) {
   exchange = Swap.between("ab", "ba", negates) else panic("this is a reordering")
-  value = Fraction.parse("1/2") else panic("this is a fraction")
+  value = parsed("1/2")
   moved = exchange.apply(Component { index: [0, 1], value }, direction)
   expect moved.index == [1, 0]
   expect "{moved.value}" == if negates { "-1/2" } else { "1/2" }
