@@ -4,7 +4,7 @@ import server/scenarios { CommandResult, check_all_or_nothing, read_file, run_co
 // This is just what the old writer would write.
 const field = """
   curvature-components 1
-  spacetime A plane
+  spacetime A field
   coordinates t x
   point p 0 1/2
 
@@ -21,6 +21,10 @@ const field = """
 
   """
 
+// The second of its tensors, for tests to leave out.
+const scalar = "tensor R\nat p\n  [] = -3\n\n"
+
+// What every command says of the file `bad`.
 const conflict = """
   bad:10: F at p: two entries conflict
     line 9 says F[t,x] = 1/2
@@ -29,6 +33,7 @@ const conflict = """
 
   """
 
+// The file `good` holds `field`, and `bad` has an entry added to it.
 fn with_tool(scene: fn()) {
   bad = field.replace("[t,x] = 1/2", "[t,x] = 1/2\n[x,t] = 7")
   scenarios.run(main, autostart: false, files: [("good", field), ("bad", bad)], scene)
@@ -203,21 +208,17 @@ const null_plane = """
   end
   """
 
+// Adds some files that have a metric.
 fn with_catalog(scene: fn()) {
-  scenarios.run(
-    main,
-    autostart: false,
-    files: [
-      ("kerr", kerr),
-      ("typo", kerr.replace("-1952/195", "1952/195")),
-      ("sphere", sphere),
-      ("mixed", mixed),
-      ("null", null_plane),
-      ("flat", null_plane.replace("[u,v] = -1\n", "[u,u] = 1\n[u,v] = 2\n[v,v] = 4\n")),
-      ("bad", field.replace("[t,x] = 1/2", "[t,x] = 1/2\n[x,t] = 7")),
-    ],
-    scene,
-  )
+  with_tool(() => {
+    write_file("kerr", kerr)
+    write_file("typo", kerr.replace("-1952/195", "1952/195"))
+    write_file("sphere", sphere)
+    write_file("mixed", mixed)
+    write_file("null", null_plane)
+    write_file("flat", null_plane.replace("[u,v] = -1\n", "[u,u] = 1\n[u,v] = 2\n[v,v] = 4\n"))
+    scene()
+  })
 }
 
 test "contract gives Kerr's Kretschmann scalar" with scenarios {
@@ -461,33 +462,25 @@ test "comments change no component, and no equation's verdict" with scenarios {
   })
 }
 
-const plain_header = """
-  curvature-components 1
-  spacetime A field
-  coordinates t x
-  point p 0 0
-
-  tensor F ab
-  symmetry ab = -ba
-  at p
-
-  """
-
-const commented_header =
-  plain_header.replace(" 1\n", " 1  # the version\n").replace("-ba", "-ba  # Maxwell")
+// Returns `field` with comments in its header, and this text in place of F's entry.
+fn commented_field(entries: Str) -> Text {
+  field
+    .replace(" 1\n", " 1  # the version\n")
+    .replace("-ba", "-ba  # Maxwell")
+    .replace("[t,x] = 1/2", entries)
+}
 
 test "rewrite drops comments" with scenarios {
   with_tool(() => {
-    write_file("field", "{commented_header}  [x,t] = -2/4  # from table 3\n\nend\n")
-    expect run_command("rewrite field")
-      == CommandResult { stdout: "{plain_header}  [t,x] = 1/2\n\nend\n" }
+    write_file("field", commented_field("[x,t] = -2/4  # from table 3"))
+    expect run_command("rewrite field") == CommandResult { stdout: field }
   })
 }
 
 test "an explanation keeps the line numbers, and cites no comment" with scenarios {
   with_tool(() => {
-    entries = "  [t,x] = 3  # from table 3\n  [x,t] = 3  # should this be = -3\n"
-    write_file("field", "{commented_header}{entries}\nend\n")
+    text = commented_field("[t,x] = 3  # from table 3\n  [x,t] = 3  # should this be = -3")
+    write_file("field", text)
     stderr = """
       field:10: F at p: two entries conflict
         line 9 says F[t,x] = 3
@@ -497,8 +490,7 @@ test "an explanation keeps the line numbers, and cites no comment" with scenario
       """
     expect run_command("check field") == CommandResult { exit_code: 1, stderr }
 
-    header = commented_header.replace("symmetry ab = -ba", "identity ab + ba = 0")
-    write_file("field", "{header}{entries}\nend\n")
+    write_file("field", text.replace("symmetry ab = -ba", "identity ab + ba = 0"))
     broken = run_command("check field")
     expect broken.exit_code == 1
     expect broken.stderr.starts_with("field:7: F at p: the identity ab + ba = 0 is broken\n")
@@ -510,9 +502,12 @@ test "a `#` that touches a value is refused, and so is what a comment leaves inc
   with_tool(() => {
     inexact = "isn't an exact fraction, such as 3 or -2/27"
     (text, message) = each(
-      ("{plain_header}  [t,x] = 4#checked\n\nend\n", "`4#checked` {inexact}"),
-      ("{commented_header}  [t,x] =  # 3, but not sure\n\nend\n", "`` {inexact}"),
-      ("{commented_header}  [t,x] = 3  # end\n", "the file stops before `end`"),
+      (field.replace("= 1/2", "= 4#checked"), "`4#checked` {inexact}"),
+      (commented_field("[t,x] =  # 3, but not sure"), "`` {inexact}"),
+      (
+        commented_field("[t,x] = 3  # end").replace("\n{scalar}end\n", ""),
+        "the file stops before `end`",
+      ),
     )
     write_file("field", text)
     expect run_command(each("check field", "expand field"))
@@ -522,7 +517,7 @@ test "a `#` that touches a value is refused, and so is what a comment leaves inc
 
 test "compare gives the old reader the comments too" with scenarios {
   with_tool(() => {
-    write_file("field", "{plain_header}  [t,x] = 3  # from table 3\n\nend\n")
+    write_file("field", field.replace("= 1/2", "= 3  # from table 3"))
     stderr = "field: the old reader refuses it: ValueError: bad line: [t,x] = 3  # from table 3\n"
     expect run_command("compare field") == CommandResult { exit_code: 1, stderr }
 
@@ -574,18 +569,16 @@ test "the old writer's file is reproduced, though its title and names have `#` a
   })
 }
 
-const plain_field = "{plain_header}  [t,x] = 3\n\nend\n"
-
 test "a title stays whole when another line has a comment" with scenarios {
   with_tool(() => {
-    stdout = plain_field.replace("A field", "Run # 3")
+    stdout = field.replace("A field", "Run # 3")
     write_file(
       "field",
       each(
         stdout.replace("point", "# sampled by hand\npoint"),
         stdout
           .replace("# 3", "# 3\t # from Visser")
-          .replace("  [t,x] = 3", "\t[x,t] = -3  # checked"),
+          .replace("  [t,x] = 1/2", "\t[x,t] = -1/2  # checked"),
       ),
     )
     expect run_command("rewrite field") == CommandResult { stdout }
@@ -594,12 +587,9 @@ test "a title stays whole when another line has a comment" with scenarios {
 
 test "a title stays whole when a tab follows its keyword, or is on another line" with scenarios {
   with_tool(() => {
-    write_file("a", plain_field.replace(" A field", "\tRun #3"))
-    write_file(
-      "b",
-      plain_field.replace("field", "field  # from Visser").replace("  [t,x] ", "\t[t,x]\t"),
-    )
-    verdict = "both readers agree on every component (2 nonzero)"
+    write_file("a", field.replace(" A field", "\tRun #3"))
+    write_file("b", field.replace("field", "field  # from Visser").replace("  [t,x] ", "\t[t,x]\t"))
+    verdict = "both readers agree on every component (3 nonzero)"
     expect run_command("compare a b") == CommandResult { stdout: "a: {verdict}\nb: {verdict}\n" }
   })
 }
@@ -615,10 +605,7 @@ test "a file with no point keeps its coordinates when another line has a comment
 test "rewrite names the line of a title with a tab, which the other commands accept"
     with scenarios {
   with_tool(() => {
-    write_file(
-      "field",
-      plain_field.replace("spacetime A field", "# edited\nspacetime A field,\tE = 3"),
-    )
+    write_file("field", field.replace("spacetime A field", "# edited\nspacetime A field,\tE = 3"))
     stderr = "field:3: a title with a tab can't be written\n"
     expect run_command(each("rewrite field", "rewrite field -o copy", "rewrite field -o good"))
       == CommandResult { exit_code: 3, stderr }
@@ -632,7 +619,7 @@ test "rewrite names the line of a title with a tab, which the other commands acc
 
 test "an escape or a newline in a file's name isn't printed raw" with scenarios {
   with_tool(() => {
-    write_file("a\u{1b}[2Jb.curv", plain_field)
+    write_file("a\u{1b}[2Jb.curv", field.replace(scalar, ""))
     expect run_command("check 'a\u{1b}[2Jb.curv'")
       == CommandResult { stdout: "a\\x1b[2Jb.curv: no contradictions in 1 table\n" }
 
@@ -662,7 +649,7 @@ test "a file's name changes nothing in any message but the name, whose control c
     field.replace("[t,x] = 1/2", "[t,t] = 1"),
     field.replace("[] = -3", "[]=-3"),
     field.replace("at p\n  [] = -3", ""),
-    field.replace("A plane", "A\tplane"),
+    field.replace("A field", "A\tfield"),
   )
 
   // The name has some harmless characters, a color code, and then every control character.
