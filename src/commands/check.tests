@@ -19,3 +19,31 @@ test "a malformed file is named with its line" with scenarios {
       == CommandResult { exit_code: 2, stderr: "cut:14: the file stops before `end`\n" }
   })
 }
+
+test "check says what a broken identity adds up to" with scenarios {
+  with_tool(() => {
+    write_file(
+      "bianchi",
+      """
+        curvature-components 1
+        spacetime A broken identity
+        coordinates t x y z
+        point p 0 0 0 0
+
+        tensor R abcd
+        symmetry abcd = -bacd
+        symmetry abcd = cdab
+        identity abcd + acdb + adbc = 0
+        at p
+          [t,x,y,z] = 1/2
+          [t,y,z,x] = 1/3
+
+        end
+
+        """,
+    )
+    result = run_command("check bianchi")
+    expect result.exit_code == 1 and result.stdout == ""
+    expect result.stderr.ends_with("and these add up to 5/6\n")
+  })
+}

@@ -1,6 +1,6 @@
 // Tests `contract`.
 import server/scenarios { CommandResult, run_command, write_file }
-import ../main { conflict, field, with_catalog }
+import ../main { conflict, field, with_catalog, with_tool }
 
 test "contract gives Kerr's Kretschmann scalar" with scenarios {
   with_catalog(() => {
@@ -94,5 +94,41 @@ test "contract says why it refuses a sum" with scenarios {
     )
     expect run_command("contract {arguments}")
       == CommandResult { exit_code: 2, stderr: "{message}\n" }
+  })
+}
+
+test "a metric is symmetric if its values are, and small letters come before capitals"
+    with scenarios {
+  with_tool(() => {
+    plane = """
+      curvature-components 1
+      spacetime A plane
+      coordinates u v
+      point p 0 0
+
+      tensor g ab
+      at p
+        [u,u] = 1
+        [u,v] = 2
+        [v,u] = 2
+        [v,v] = 3
+
+      tensor T ab
+      at p
+        [u,u] = 1
+        [u,v] = 2/7
+        [v,v] = 5
+
+      end
+
+      """
+    command = "contract plane 'g[A,c] T[^c,z]'"
+    write_file("plane", plane)
+    expect run_command(command)
+      == CommandResult { stdout: "p: [u,u] = 1\np: [u,v] = 0\np: [v,u] = 2/7\np: [v,v] = 5\n" }
+
+    write_file("plane", plane.replace("[v,u] = 2", "[v,u] = -2"))
+    expect run_command(command)
+      == CommandResult { exit_code: 1, stderr: "plane: the metric g is unsymmetric at p\n" }
   })
 }

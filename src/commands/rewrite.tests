@@ -1,6 +1,6 @@
 // Tests `rewrite`.
 import server/scenarios { CommandResult, check_all_or_nothing, read_file, run_command, write_file }
-import ../main { commented_field, conflict, field, with_tool }
+import ../main { commented_field, conflict, field, scalar, with_tool }
 import ../old_python { OldPython }
 
 test "rewrite reproduces the old writer's file, and tidies one that was edited" with scenarios {
@@ -10,6 +10,24 @@ test "rewrite reproduces the old writer's file, and tidies one that was edited" 
     write_file("edited", field.replace("[t,x] = 1/2", "# By hand\n[x,t] = -2/4\n[t,t] = 0"))
     expect run_command("rewrite edited --out copy") == CommandResult {}
     expect read_file("copy") == field
+  })
+}
+
+test "rewrite tidies a file that the old reader refuses into one that it accepts" with scenarios {
+  with_tool(() => {
+    tidy = field.replace(scalar, "")
+    edited = tidy
+      .replace("0 1/2", "0 4/8")
+      .replace("[t,x] = 1/2", "[x,t]=-2/4\n  [t,t] = 0\n  [t,x] = 3/6")
+      .replace("\n", "\r\n")
+    write_file("edited", "\u{feff}{edited}")
+    expect run_command("rewrite edited -o copy") == CommandResult {}
+    expect read_file("copy") == tidy
+
+    compared = run_command("compare edited copy")
+    expect compared.exit_code == 1
+    expect compared.stdout == "copy: both readers agree on every component (2 nonzero)\n"
+    expect compared.stderr.starts_with("edited: the old reader refuses it")
   })
 }
 
@@ -83,6 +101,7 @@ test "rewrite saves nothing from a contradictory file, or over its input" with s
 
     stderr = "good: --out can't be the file that's being read\n"
     expect run_command("rewrite good -o ./good") == CommandResult { exit_code: 3, stderr }
+    expect read_file("good") == field
   })
 }
 
