@@ -41,6 +41,7 @@ fn Site.term_network(self, factors: [Factor]) -> Network {
 
   var network = Network()
   for at, factor in factors {
+    // The network so far stands for the factors so far.
     invariant has_letters_of(network, factors[..at]) and @gives_product(network, factors[..at])
 
     (table, matrices) = (Frozen.of(@stored(factor.tensor)), @matrices(factor))

@@ -24,7 +24,6 @@ pub proof fn exact_is_faithful(first: Fraction, second: Fraction) {
   claim (first == second) == (first.exact() == second.exact())
 
   equality_is_by_value(first, second)
-  rational.of_is_by_value(first.ratio(), second.ratio())
 }
 
 pub Fraction is Equal
@@ -102,9 +101,7 @@ pub fn Fraction.parse(text: Str) -> Fraction? {
 }
 
 pub fn Fraction.is_zero(self) -> Bool {
-  claim result == (@exact() == Rational.zero()) by {
-    rational.of_is_by_value(@ratio(), Ratio { above: 0, below: 1 })
-  }
+  claim result == (@exact() == Rational.zero())
 
   @numerator.is_zero()
 }

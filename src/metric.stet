@@ -93,10 +93,6 @@ fn is_inverse(first: Sparse, second: Sparse, dimension: Size) -> Bool {
     }
 
     for column, value in product_row(first, second, dimension, row) {
-      invariant every done in 0..column {
-        product_at(first, second, dimension, row, done) == delta(row, done)
-      }
-
       expected = if row == column { Fraction.one() } else { Fraction.zero() }
       if value != expected { return false }
     }

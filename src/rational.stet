@@ -114,7 +114,6 @@ pub proof fn of_negation(ratio: Ratio, negates: Bool) {
   claim Rational.of(ratio).negated_if(negates) == Rational.of(ratio.negated_if(negates))
 
   of_keeps_value(ratio)
-  of_is_by_value(Rational.of(ratio).ratio().negated_if(negates), ratio.negated_if(negates))
 }
 
 proof fn equals_are_interchangeable(a: Ratio, same_a: Ratio, b: Ratio, same_b: Ratio) {
@@ -216,7 +215,6 @@ pub proof fn total_of_zeros(count: Size, f: fn(Size) -> Rational) {
   require every k in 0..count { f(k) == Rational.zero() }
   claim total(count, f) == Rational.zero()
 
-  units(Rational.zero())
   if count > 0 { total_of_zeros(count - 1, f) }
 }
 

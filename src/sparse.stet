@@ -14,9 +14,7 @@ pub spec fn Sparse.exact(self, index: [Size]) -> Rational {
 pub fn Sparse.zeros() -> Sparse { Sparse { nonzero: Map() } }
 
 pub fn Sparse.of(full: Table) -> Sparse {
-  claim every index: Index { result.exact(index) == full.exact(index) } by {
-    exact_is_faithful(full.value(index), Fraction.zero())
-  }
+  claim every index: Index { result.exact(index) == full.exact(index) }
 
   var table = Sparse.zeros()
   indexes = full.nonzero_indexes()
@@ -44,7 +42,6 @@ pub fn Sparse.set(edit self, take index: Index, take value: Fraction) {
     other == old index or @exact(other) == (old self).exact(other)
   }
 
-  proof exact_is_faithful(value, value)
   if value.is_zero() { _ = @nonzero.swap_remove(index) } else { @nonzero.put(index, value) }
 }
 

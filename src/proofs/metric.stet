@@ -1,3 +1,4 @@
+// Why a vector comes back when it's multiplied by a metric and by its inverse.
 part of metric
 
 proof fn zero_terms_add_nothing() {
@@ -5,8 +6,6 @@ proof fn zero_terms_add_nothing() {
     number.plus(Rational.zero()) == number
       and number.times(Rational.zero()) == Rational.zero()
       and Rational.zero().times(number) == Rational.zero()
-  } by {
-    rational.units(number)
   }
 }
 
@@ -118,8 +117,6 @@ proof fn DoubleSum.sums_swap(self) {
 proof fn DoubleSum.inner_sum_expands(self, halfway: [Rational], middle: Size) {
   require is_product(halfway, @there, @start, @dimension), middle < @dimension
   claim weighted(@back, halfway, @row, middle) == @over_columns(middle)
-
-  prove halfway[middle] == row_times(@there, @start, middle, @dimension)
 
   rational.total_scaled(
     @dimension,

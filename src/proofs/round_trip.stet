@@ -96,10 +96,6 @@ proof fn Site.line_is_multiplied(self, leg: Leg, slot: Size, index: Index) {
 proof fn Site.same_line(self, tensor: Str, slot: Size, index: [Size], row: Size) {
   claim @stored_line(tensor, slot, with_coordinate(index, slot, row))
     == @stored_line(tensor, slot, index)
-
-  prove every k: Size {
-    with_coordinate(with_coordinate(index, slot, row), slot, k) == with_coordinate(index, slot, k)
-  }
 }
 
 proof fn Site.table_is_the_factor(self, leg: Leg, slot: Size, index: [Size]) {

@@ -343,6 +343,7 @@ proof fn Product.others_are_zero(
 
   operand = @operands[at]
   if operand.table.nonzero.position(index_at(operand.letters, other)) is some(position) {
+    // The component is stored, so the lookup found its position.
     prove index_in(operand.table, position) == index_at(operand.letters, other)
   } else {
     zero_factor(@operands, at, other)
