@@ -178,7 +178,7 @@ Stet's compiler proves the statements below, and `stet prove --thorough` checks 
 - Every component that's worked out is exactly the sum that was written, as src/meaning.stet defines it: each term's factors, at their heights, multiplied and added up over every coordinate for each summed letter.
 - In an accepted sum, the summed letters are just those that a term has both upper and lower. The rest are free, are the same in every term and on both sides, and are in order.
 - An index is lowered by the metric's table at that point, and raised by its exact inverse.
-- If one sum raises or lowers one of a tensor's indices, and its result is stored as another tensor, then the sum that moves that index back gives the first table again.
+- Raising and lowering undo each other. If a sum such as `T[a,^b,c]` does nothing but move one index, and its result is stored as another tensor, then the sum that moves that index back gives the first table again.
 - The test of a metric's symmetry fails just when the metric is unsymmetric.
 - An equation is found to hold at a point just when its sides are equal there at every index.
 - An equation passes just when it holds at every point that's worked, and no metric was refused. `check` says that a file is sound only if none of its equations failed.
