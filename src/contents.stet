@@ -112,7 +112,15 @@ fn nonzero(full: Table) -> Map<Index, Text> {
   claim has_values(result, full)
 
   var values = Map<Index, Text>()
-  for index in full.nonzero_indexes() { values[index] = full.value(index).text() }
+  indexes = full.nonzero_indexes()
+  for at, index in indexes {
+    // The prover can find these itself, but only by a long search.
+    invariant every each: Index { values.has(each) == indexes[..at].has(each) }
+    invariant every done, text in values { text == full.value(done).spelling() }
+
+    values[index] = full.value(index).text()
+  }
+
   values
 }
 
@@ -124,7 +132,9 @@ fn header(tensor: Tensor) -> Header {
     name: tensor.name,
     letters: tensor.letters,
     symmetries: tensor.symmetries.map(symmetry => term(symmetry.swap, tensor.letters)),
-    identities: tensor.identities.map(sum => sum.terms.map(each => term(each, tensor.letters))),
+    identities: tensor.identities.map(
+      identity => identity.terms.map(each => term(each, tensor.letters))
+    ),
   }
 }
 
